@@ -6,6 +6,8 @@
 
 pub module
 
+import ./forecast
+
 // A number of memory accesses. A processor's performance counters are 48 bits wide.
 pub type Accesses = Int where 0 <= it < 1 << 48
 
@@ -25,7 +27,11 @@ pub WrongTotal is Shown {
 pub type Verdict = run(Accesses) | pause
 
 // One core's standing in the current period.
-pub type Account { pub readonly budget: Accesses, pub readonly is_paused: Bool = false }
+pub type Account {
+  pub readonly budget: Accesses,
+  pub readonly predicted: Accesses,  // The part of its budget that the core is expected to use.
+  pub readonly is_paused: Bool = false,
+}
 
 // The count at which the core's counter should overflow.
 pub fn Account.limit(self) -> Int { @budget }
@@ -39,7 +45,7 @@ pub fn Regulator.new(total: Accesses, reservations: [Reservation]) -> Regulator 
   var accounts = List<Account>(), budgeted: i128 = 0
   for reservation in reservations {
     budgeted += reservation.budget
-    accounts.push(Account { budget: reservation.budget })
+    accounts.push(Account { budget: reservation.budget, predicted: reservation.budget })
   }
 
   if budgeted != total { fail WrongTotal { total, budgeted } }
@@ -51,7 +57,10 @@ pub fn Regulator.new(total: Accesses, reservations: [Reservation]) -> Regulator 
 pub fn Regulator.start_period(edit self, counts: [Accesses]) {
   require counts.size == @accounts.size
 
-  for edit account in @accounts { account.is_paused = false }
+  for core, edit account in @accounts {
+    predicted = forecast.next(account.budget, account.predicted, counts[core], account.is_paused)
+    account = Account { budget: account.budget, predicted }
+  }
 }
 
 // Decides whether a core that has made `count` accesses in this period may make another. An

@@ -23,3 +23,9 @@ test "an overflow left over from the last period pauses nobody" {
   regulator.start_period([60, 40])
   expect regulator.on_overflow(1, 3) == :run(37)
 }
+
+test "each core's demand is predicted from its own count" {
+  var regulator = regulator_of([60, 40])
+  regulator.start_period([16, 40])
+  expect regulator.accounts.map(account => account.predicted) == [39, 40]
+}
