@@ -12,3 +12,9 @@
 4. Each period's grants add up exactly to the configured total.
 5. No core is paused while it, or the pool, has anything left.
 6. A core that was paused has its whole budget in the next period, so a wrong prediction can't starve it.
+
+## Other rules
+- Nothing is donated in the first period, and nothing carries over from one period to the next.
+- Loans go to whoever asks first, and come from the lowest-numbered donor that has anything left.
+- Donations are only made as a period starts, so that's when a paused core gets more.
+- Accesses that slip past a limit come out of that period's loans. If the pool can't cover them, the core is paused and owes nothing later.

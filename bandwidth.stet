@@ -1,4 +1,5 @@
-// A regulator that gives each core a budget of memory accesses for each period.
+// A regulator that gives each core a budget of memory accesses for each period. What a core is
+// predicted to leave unused goes into a pool, from which cores that have run out can borrow.
 //
 // It never sees a single access. Its caller keeps a counter for each core, and calls it from two
 // interrupts: `start_period` from the timer, and `on_overflow` when a core wants to go past its
@@ -11,8 +12,10 @@ import ./forecast
 // A number of memory accesses. A processor's performance counters are 48 bits wide.
 pub type Accesses = Int where 0 <= it < 1 << 48
 
-// What one core is promised in each period.
-pub data Reservation { budget: Accesses }
+pub type LoanSize = Accesses where it > 0
+
+// What one core is promised in each period. A protected core donates nothing, but may borrow.
+pub data Reservation { budget: Accesses, is_protected: Bool = false }
 
 // The budgets don't add up to the total.
 pub data WrongTotal { total: Accesses, budgeted: i128 }
@@ -29,38 +32,68 @@ pub type Verdict = run(Accesses) | pause
 // One core's standing in the current period.
 pub type Account {
   pub readonly budget: Accesses,
-  pub readonly predicted: Accesses,  // The part of its budget that the core is expected to use.
+  pub readonly is_protected: Bool,
+  pub readonly predicted: Accesses,   // The part of its budget that the core is expected to use.
+  pub readonly pooled: Accesses = 0,  // The part of its donation that's still in the pool.
+  pub readonly lent: Accesses = 0,    // The part of its donation that other cores have taken.
+  pub readonly borrowed: Accesses = 0,
   pub readonly is_paused: Bool = false,
 }
 
+// What the core put in the pool as this period began.
+pub fn Account.donation(self) -> Int {
+  if @is_protected { 0 } else { @budget - @predicted }
+}
+
+// The core's part of the total. A donation stays in its donor's grant until someone borrows it.
+pub fn Account.grant(self) -> Int { @budget - @lent + @borrowed }
+
 // The count at which the core's counter should overflow.
-pub fn Account.limit(self) -> Int { @budget }
+pub fn Account.limit(self) -> Int { @grant() - @pooled }
 
-pub type Regulator { pub readonly total: Accesses, pub readonly accounts: List<Account> }
+fn Account.next_period(self, count: Accesses) -> Account {
+  predicted = forecast.next(@budget, @predicted, count, @is_paused)
+  fresh = Account { budget: @budget, is_protected: @is_protected, predicted }
+  Account { ..fresh, pooled: fresh.donation() }
+}
 
-// Starts the first period. Cores are numbered by their positions in `reservations`.
-pub fn Regulator.new(total: Accesses, reservations: [Reservation]) -> Regulator fails WrongTotal {
+pub type Regulator {
+  pub readonly total: Accesses,
+  pub readonly loan_size: LoanSize,
+  pub readonly accounts: List<Account>,
+
+  // No core before this one has anything in the pool, so a period's loans share one search.
+  first_donor: Size = 0,
+}
+
+// Starts the first period, in which nothing is donated. Cores are numbered by their positions in
+// `reservations`. A core borrows up to `loan_size` accesses at a time, so a larger one means fewer
+// interrupts, and a smaller one shares the pool more evenly.
+pub fn Regulator.new(total: Accesses, reservations: [Reservation], loan_size: LoanSize) -> Regulator
+    fails WrongTotal {
   claim fails == (reservations.sum(each => each.budget) != total)
 
   var accounts = List<Account>(), budgeted: i128 = 0
   for reservation in reservations {
-    budgeted += reservation.budget
-    accounts.push(Account { budget: reservation.budget, predicted: reservation.budget })
+    Reservation { budget, is_protected } = reservation
+    budgeted += budget
+    accounts.push(Account { budget, is_protected, predicted: budget })
   }
 
   if budgeted != total { fail WrongTotal { total, budgeted } }
-  Regulator { total, accounts }
+  Regulator { total, loan_size, accounts }
 }
+
+// The donations that haven't been borrowed or taken back.
+pub fn Regulator.pool(self) -> Int { @accounts.sum(account => account.pooled) }
 
 // Ends a period in which each core made `counts[core]` accesses, and starts the next. The caller
 // then resets each counter, sets it to overflow at its account's limit, and resumes every core.
 pub fn Regulator.start_period(edit self, counts: [Accesses]) {
   require counts.size == @accounts.size
 
-  for core, edit account in @accounts {
-    predicted = forecast.next(account.budget, account.predicted, counts[core], account.is_paused)
-    account = Account { budget: account.budget, predicted }
-  }
+  for core, edit account in @accounts { account = account.next_period(counts[core]) }
+  @first_donor = 0
 }
 
 // Decides whether a core that has made `count` accesses in this period may make another. An
@@ -68,7 +101,38 @@ pub fn Regulator.start_period(edit self, counts: [Accesses]) {
 pub fn Regulator.on_overflow(edit self, core: Size, count: Accesses) -> Verdict {
   require core < @accounts.size
 
-  edit account = @accounts[core]
-  if count >= account.limit() { account.is_paused = true }
-  if account.is_paused { :pause } else { :run(account.limit() - count) }
+  // A second top-up is only needed if a slow interrupt let the core run past its limit.
+  while not @accounts[core].is_paused {
+    limit = @accounts[core].limit()
+    if count < limit { return :run(limit - count) }
+    @top_up_or_pause(core)
+  }
+
+  :pause
+}
+
+fn Regulator.top_up_or_pause(edit self, core: Size) {
+  require core < @accounts.size
+
+  // A core that outran its prediction takes back all that's left of its own donation.
+  if @accounts[core].pooled > 0 {
+    @accounts[core].pooled = 0
+    return
+  }
+
+  while @first_donor < @accounts.size and @accounts[@first_donor].pooled == 0 { @first_donor += 1 }
+  if @first_donor == @accounts.size {
+    @accounts[core].is_paused = true
+    return
+  }
+
+  donor = @accounts[@first_donor]
+  loan = min(donor.pooled, @loan_size)
+  @accounts[@first_donor] = Account {
+    ..donor,
+    pooled: donor.pooled - loan,
+    lent: donor.lent + loan,
+  }
+
+  @accounts[core].borrowed += loan
 }

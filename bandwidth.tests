@@ -1,11 +1,11 @@
 fn regulator_of(budgets: [Accesses]) -> Regulator {
-  Regulator.new(budgets.sum(), budgets.map(budget => Reservation { budget }))
+  Regulator.new(budgets.sum(), budgets.map(budget => Reservation { budget }), loan_size: 20)
 }
 
 test "budgets have to add up to the total" {
   reservations = [Reservation { budget: 60 }, Reservation { budget: 40 }]
-  expect Regulator.new(each(0, 99, 101), reservations) fails WrongTotal { budgeted: 100, .. }
-  expect Regulator.new(100, reservations).accounts.map(account => account.limit()) == [60, 40]
+  expect Regulator.new(each(0, 99, 101), reservations, 20) fails WrongTotal { budgeted: 100, .. }
+  expect Regulator.new(100, reservations, 20).accounts.map(account => account.limit()) == [60, 40]
 }
 
 test "a core that has used its budget stays paused until the next period" {
@@ -28,4 +28,63 @@ test "each core's demand is predicted from its own count" {
   var regulator = regulator_of([60, 40])
   regulator.start_period([16, 40])
   expect regulator.accounts.map(account => account.predicted) == [39, 40]
+}
+
+// Core 0 was idle, so it has donated 30 of its 60. Core 1 used all of its 40.
+fn with_idle_donor() -> Regulator {
+  var regulator = regulator_of([60, 40])
+  regulator.start_period([0, 40])
+  regulator
+}
+
+fn Regulator.grants(self) -> List<Int> { @accounts.map(account => account.grant()) }
+
+test "a greedy core borrows a loan at a time, until the pool is empty" {
+  var regulator = with_idle_donor()
+  expect regulator.pool() == 30 and regulator.grants() == [60, 40]
+  expect regulator.on_overflow(1, 40) == :run(20)
+  expect regulator.on_overflow(1, 60) == :run(10)
+  expect regulator.on_overflow(1, 70) == :pause
+  expect regulator.pool() == 0 and regulator.grants() == [30, 70]
+}
+
+test "a donor takes back what hasn't been lent, and has everything in the next period" {
+  var regulator = with_idle_donor()
+  expect regulator.on_overflow(1, 40) == :run(20)
+  expect regulator.on_overflow(0, 30) == :run(10)
+  expect regulator.on_overflow(0, 40) == :pause
+
+  regulator.start_period([40, 60])
+  expect regulator.pool() == 0 and regulator.grants() == [60, 40]
+}
+
+test "a protected core lends nothing however long it's idle" {
+  reservations = [Reservation { budget: 60, is_protected: true }, Reservation { budget: 40 }]
+  var regulator = Regulator.new(100, reservations, 20)
+  for _ in 0..100 {
+    regulator.start_period([0, 40])
+    expect regulator.on_overflow(1, 40) == :pause
+    expect regulator.accounts[0].limit() == 60
+  }
+}
+
+test "a protected core may borrow" {
+  reservations = [Reservation { budget: 60, is_protected: true }, Reservation { budget: 40 }]
+  var regulator = Regulator.new(100, reservations, 20)
+  regulator.start_period([60, 0])
+  expect regulator.on_overflow(0, 60) == :run(20)
+}
+
+test "accesses that slipped past the limit come out of the next loans" {
+  var regulator = with_idle_donor()
+  expect regulator.on_overflow(1, 63) == :run(7)
+}
+
+test "the largest total can be lent to a core with no budget" {
+  most = (1 << 48) - 1
+  var regulator =
+    Regulator.new(most, [Reservation { budget: 0 }, Reservation { budget: most }], most)
+  for _ in 0..48 { regulator.start_period([0, 0]) }
+  expect regulator.on_overflow(0, 0) == :run(most)
+  expect regulator.on_overflow(0, most) == :pause
 }
