@@ -1,3 +1,5 @@
+import ./plain_regulator { PlainRegulator }
+
 fn regulator_of(budgets: [Accesses]) -> Regulator {
   Regulator.new(budgets.sum(), budgets.map(budget => Reservation { budget }), loan_size: 20)
 }
@@ -87,4 +89,54 @@ test "the largest total can be lent to a core with no budget" {
   for _ in 0..48 { regulator.start_period([0, 0]) }
   expect regulator.on_overflow(0, 0) == :run(most)
   expect regulator.on_overflow(0, most) == :pause
+}
+
+type Few = Int where 0 <= it <= 40
+type CoreNumber = Int where 0 <= it < 4
+
+// `exhaust` overflows exactly at the limit, while `overflow` may be below it or past it.
+type Step = period([Few; 4]) | idle_period | exhaust(CoreNumber) | overflow(CoreNumber, Few)
+
+test "it agrees with a regulator that hands out tokens" (
+  cores: [(Few, Bool); 4],
+  extra_loan: Few,
+  steps: List<Step>,
+) {
+  reservations = cores.map(((budget, is_protected)) => Reservation { budget, is_protected })
+  total = reservations.sum(reservation => reservation.budget)
+  var regulator = Regulator.new(total, reservations, 1 + extra_loan)
+  var plain = PlainRegulator { loan_size: 1 + extra_loan }
+  for (budget, is_protected) in cores { plain.add_core(budget, is_protected) }
+
+  for step in steps {
+    match step {
+      :period(counts) => start_both(edit regulator, edit plain, counts)
+      :idle_period => start_both(edit regulator, edit plain, [0; 4])
+      :exhaust(core) => overflow_both(edit regulator, edit plain, core, plain.cores[core].tokens)
+      :overflow(core, count) => overflow_both(edit regulator, edit plain, core, count)
+    }
+
+    expect regulator.grants().sum() == total and regulator.pool() == plain.pool.size
+    for core, account in regulator.accounts {
+      expect account.limit() == plain.cores[core].tokens
+      expect account.is_paused == plain.cores[core].is_paused
+      expect account.pooled == plain.pool.count(donor => donor == core)
+    }
+  }
+}
+
+fn start_both(edit regulator: Regulator, edit plain: PlainRegulator, counts: [Few; 4]) {
+  regulator.start_period(counts.map(count => Accesses(count)))
+  plain.start_period(counts.map(count => Int(count)))
+}
+
+fn overflow_both(
+  edit regulator: Regulator,
+  edit plain: PlainRegulator,
+  core: Size,
+  count: Accesses,
+) {
+  is_allowed = plain.allows(core, count)
+  expected: Verdict = if is_allowed { :run(plain.cores[core].tokens - count) } else { :pause }
+  expect regulator.on_overflow(core, count) == expected
 }

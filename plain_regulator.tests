@@ -1,0 +1,57 @@
+// A slow and obvious regulator to compare the real one with. Every access that's allowed is a
+// token, which is handed around singly.
+
+pub data PlainCore { budget: Int, is_protected: Bool, predicted: Int, tokens: Int, is_paused: Bool }
+
+// The pool has an item for each token in it, which is the core that donated it.
+pub data PlainRegulator { loan_size: Int, cores: List<PlainCore> = [], pool: List<Int> = [] }
+
+pub fn PlainRegulator.add_core(edit self, budget: Int, is_protected: Bool) {
+  @cores.push(PlainCore {
+    budget,
+    is_protected,
+    predicted: budget,
+    tokens: budget,
+    is_paused: false,
+  })
+}
+
+pub fn PlainRegulator.start_period(edit self, counts: [Int]) {
+  @pool.clear()
+  for number, edit core in @cores {
+    used = counts[number]
+    core.predicted = if core.is_paused or used > core.predicted {
+      core.budget
+    } else {
+      min(core.budget, (core.predicted + used * 9 / 8) / 2)
+    }
+
+    core.is_paused = false
+    core.tokens = core.budget
+    while not core.is_protected and core.tokens > core.predicted {
+      core.tokens -= 1
+      @pool.push(number)
+    }
+  }
+}
+
+// Whether a core that has made `count` accesses may make another.
+pub fn PlainRegulator.allows(edit self, number: Int, count: Int) -> Bool {
+  edit core = @cores[number]
+  while not core.is_paused and count >= core.tokens {
+    if @pool.has(number) {
+      core.tokens += @pool.count(donor => donor == number)
+      @pool.retain(donor => donor != number)
+    } else if @pool.first() is some(donor) {
+      for _ in 0..@loan_size {
+        if @pool.first() != donor { break }
+        _ = @pool.remove(0)
+        core.tokens += 1
+      }
+    } else {
+      core.is_paused = true
+    }
+  }
+
+  not core.is_paused
+}
