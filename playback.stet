@@ -20,7 +20,7 @@ pub data FrameReport {
 
 // Works through the frames in order. A late frame holds up the next, and none is dropped.
 pub type Player {
-  playback: Playback,
+  pub readonly playback: Playback,
   rate_alone: Rate,
 
   // These describe the oldest unfinished frame.
