@@ -1,3 +1,5 @@
+import ./plain_simulation { plain_run }
+
 // Alone, each frame takes 400 of its 1,000 microseconds. The render would fill the bus by itself.
 fn studio(is_protected: Bool) -> Scenario {
   frames = Playback { rate: 4, frame_interval: 1ms, frame_sizes: [1600] }
@@ -52,4 +54,96 @@ test "a run can end partway through a period" {
 test "budgets that miss the total are refused under every policy" {
   scenario = Scenario { ..studio(is_protected: false), total: 61 }
   expect run(scenario, each(Policy.all), 1ms) fails WrongTotal { total: 61, budgeted: 60 }
+}
+
+type Small = Int where 1 <= it <= 30
+type SampleTask = idle | render(Small) | playback(Small, Small, [Small; 3])
+data SampleCore { task: SampleTask, budget: u8, is_protected: Bool }
+
+fn SampleCore.core(self) -> Core {
+  task: Task = match @task {
+    :idle => :idle
+    :render(rate) => :render(rate)
+    :playback(rate, interval, sizes) => {
+      :playback(Playback {
+        rate,
+        frame_interval: interval * 1us,
+        frame_sizes: sizes.map(size => FrameSize(size * size)),
+      })
+    }
+  }
+
+  Core { task, budget: @budget, is_protected: @is_protected }
+}
+
+test "jumping between events matches simulating every access" (
+  samples: [SampleCore; 4],
+  bus_capacity: Small,
+  period: Small,
+  loan_size: Small,
+  end: u8,
+) {
+  cores = samples.map(sample => sample.core())
+  total = cores.sum(core => core.budget)
+  scenario = Scenario { bus_capacity, period: period * 1us, total, loan_size, cores }
+  for policy in Policy.all {
+    reports = run(scenario, policy, Int(end) * 1us)
+    expect reports.map(report => CoreReport { ..report, borrowed: 0, lent: 0 })
+      == plain_run(scenario, policy, end)
+    expect reports.sum(report => report.borrowed) == reports.sum(report => report.lent)
+    if policy is :unregulated { continue }
+
+    periods = Int(end).ceil_div(period)
+    for core, report in reports {
+      expect report.accesses <= periods * cores[core].budget - report.lent + report.borrowed
+      if cores[core].is_protected or policy is :fixed { expect report.lent == 0 }
+    }
+
+    // Apart from full loans, each core causes at most one pause, and one short loan or taking back.
+    expect reports.sum(report => report.overflows) <= periods * (total / loan_size + 2 * cores.size)
+  }
+}
+
+test "a machine with no cores reports nothing" {
+  scenario = Scenario { bus_capacity: 1, period: 1ms, total: 0, loan_size: 1, cores: [] }
+  expect run(scenario, each(Policy.all), each(0s, 5ms)) == []
+}
+
+test "the longest run at the highest rate is counted exactly" {
+  most = (1 << 48) - 1
+  frames = Playback { rate: 1 << 20, frame_interval: 1us, frame_sizes: [(1 << 48) - (1 << 20)] }
+  task = each(Task.render(1 << 20), Task.playback(frames))
+  scenario = Scenario {
+    bus_capacity: 1 << 20,
+    period: 4m,
+    total: most,
+    loan_size: most,
+    cores: [Core { task, budget: most }],
+  }
+
+  expect run(scenario, each(Policy.all), 2400h)[0].accesses == 8_640_000_000_000 << 20
+}
+
+test "a period and a frame interval can be as long as any Duration" {
+  longest = Duration.from_ms(Int.max_value())
+  frames = Playback { rate: 1, frame_interval: longest, frame_sizes: [5] }
+  scenario = Scenario {
+    bus_capacity: 1,
+    period: longest,
+    total: 5,
+    loan_size: 1,
+    cores: [Core { task: :playback(frames), budget: 5 }],
+  }
+
+  expect run(scenario, :sharing, 1h)[0].frames is some(FrameReport { finished: 1, late: 0, .. })
+}
+
+test "a core whose share rounds down to nothing just waits" {
+  cores: List<Core> = [
+    Core { task: :render(1), budget: 5 },
+    Core { task: :render(1 << 20), budget: 5 },
+  ]
+  scenario = Scenario { bus_capacity: 1, period: 20us, total: 10, loan_size: 1, cores }
+  policy = each(Policy.all)
+  expect run(scenario, policy, 50us) == plain_run(scenario, policy, 50)
 }
