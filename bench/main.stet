@@ -1,0 +1,61 @@
+// Times the regulator's two handlers alone, and then whole simulations.
+import bandwidth { Accesses, Regulator, Reservation }
+import bandwidth/simulation { Core, Playback, RunTime, Scenario }
+
+// Half of the cores are idle, and the others borrow until they're paused.
+fn time_handlers(cores: Size, periods: Size) {
+  reservations = List.filled(cores, Reservation { budget: 50_000 })
+  var regulator = Regulator.new(cores * 50_000, reservations, loan_size: 10_000)
+  var counts = List.filled(cores, Accesses(0)), overflows = 0
+
+  start = Clock.monotonic()
+  for _ in 0..periods {
+    for core in 0..cores by 2 {
+      counts[core] = regulator.accounts[core].limit()
+      loop {
+        overflows += 1
+        :run(more) = regulator.on_overflow(core, counts[core]) else break
+        counts[core] += more
+      }
+    }
+
+    regulator.start_period(counts)
+  }
+
+  nanoseconds = 1e9 * (Clock.monotonic() - start).float_seconds() / F64(overflows)
+  Console.print(
+    "{cores} cores: {nanoseconds.to_fixed(1)} ns an overflow, with its share of the timer"
+  )
+}
+
+// Every fourth core plays back, and the rest render at different rates.
+fn time_simulation(core_count: Size, time: RunTime) {
+  shot = Playback { rate: 150, frame_interval: 1s / 24, frame_sizes: [3_200_000, 2_000_000] }
+  cores = List.filled_by(core_count, core => {
+    if core % 4 == 0 { return Core { task: :playback(shot), budget: 150_000 } }
+    Core { task: :render(250 + core), budget: 40_000 }
+  })
+
+  total = cores.sum(core => core.budget)
+  scenario = Scenario {
+    bus_capacity: 100 * core_count,
+    period: 1ms,
+    total,
+    loan_size: 10_000,
+    cores,
+  }
+
+  start = Clock.monotonic()
+  accesses = simulation.run(scenario, :sharing, time).sum(report => report.accesses)
+  elapsed = Clock.monotonic() - start
+  Console.print(
+    "{core_count} cores: simulated {time} ({accesses.with_commas()} accesses) in {elapsed}"
+  )
+}
+
+fn main() {
+  time_handlers(4, periods: 10_000_000)
+  time_handlers(4096, periods: 10_000)
+  time_simulation(4, 1h)
+  time_simulation(64, 1m)
+}
