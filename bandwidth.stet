@@ -39,6 +39,11 @@ pub type Account {
   pub readonly borrowed: Accesses = 0,
   pub readonly is_paused: Bool = false,
 }
+  // A protected core never has its budget lent away, or even offered.
+  claim if @is_protected { @lent == 0 and @pooled == 0 }
+
+  // Only predicted leftovers are lent.
+  claim @lent + @pooled <= @budget - @predicted
 
 // What the core put in the pool as this period began.
 pub fn Account.donation(self) -> Int {
@@ -50,6 +55,13 @@ pub fn Account.grant(self) -> Int { @budget - @lent + @borrowed }
 
 // The count at which the core's counter should overflow.
 pub fn Account.limit(self) -> Int { @grant() - @pooled }
+
+pub spec fn Account.is_new_for(self, reservation: Reservation) -> Bool {
+  @budget == reservation.budget
+    and @is_protected == reservation.is_protected
+    and @limit() == @budget
+    and not @is_paused
+}
 
 fn Account.next_period(self, count: Accesses) -> Account {
   predicted = forecast.next(@budget, @predicted, count, @is_paused)
@@ -65,6 +77,31 @@ pub type Regulator {
   // No core before this one has anything in the pool, so a period's loans share one search.
   first_donor: Size = 0,
 }
+  // The grants always add up exactly to the total.
+  claim @accounts.sum(account => account.grant()) == @total
+  claim @accounts.sum(account => account.budget) == @total
+
+  // Everything that's borrowed comes out of a donation.
+  claim @accounts.sum(account => account.borrowed) == @accounts.sum(account => account.lent)
+
+  // No core is paused until the search for donors has found that the pool is empty.
+  claim @first_donor <= @accounts.size
+  claim every core in 0..@first_donor { @accounts[core].pooled == 0 }
+  claim every account in @accounts {
+    if account.is_paused { @first_donor == @accounts.size }
+  }
+
+  claim every pub method { @has_settings_of(old self) }
+
+pub spec fn Regulator.has_settings_of(self, other: Regulator) -> Bool {
+  @total == other.total
+    and @loan_size == other.loan_size
+    and @accounts.size == other.accounts.size
+    and every core, account in @accounts {
+      account.budget == other.accounts[core].budget
+        and account.is_protected == other.accounts[core].is_protected
+    }
+}
 
 // Starts the first period, in which nothing is donated. Cores are numbered by their positions in
 // `reservations`. A core borrows up to `loan_size` accesses at a time, so a larger one means fewer
@@ -72,9 +109,21 @@ pub type Regulator {
 pub fn Regulator.new(total: Accesses, reservations: [Reservation], loan_size: LoanSize) -> Regulator
     fails WrongTotal {
   claim fails == (reservations.sum(each => each.budget) != total)
+  claim if succeeds {
+    result.total == total
+      and result.accounts.size == reservations.size
+      and every core, account in result.accounts { account.is_new_for(reservations[core]) }
+  }
 
   var accounts = List<Account>(), budgeted: i128 = 0
-  for reservation in reservations {
+  for core, reservation in reservations {
+    invariant accounts.size == core
+      and every i, account in accounts { account.is_new_for(reservations[i]) }
+    invariant budgeted == reservations[..core].sum(each => each.budget)
+    invariant accounts.sum(account => account.grant()) == budgeted
+    invariant accounts.sum(account => account.budget) == budgeted
+    invariant accounts.sum(account => account.borrowed) == accounts.sum(account => account.lent)
+
     Reservation { budget, is_protected } = reservation
     budgeted += budget
     accounts.push(Account { budget, is_protected, predicted: budget })
@@ -91,6 +140,23 @@ pub fn Regulator.pool(self) -> Int { @accounts.sum(account => account.pooled) }
 // then resets each counter, sets it to overflow at its account's limit, and resumes every core.
 pub fn Regulator.start_period(edit self, counts: [Accesses]) {
   require counts.size == @accounts.size
+  claim every account in @accounts { not account.is_paused and account.grant() == account.budget }
+
+  // All of the predicted leftovers are pooled.
+  claim every account in @accounts {
+    account.is_protected or account.pooled == account.budget - account.predicted
+  }
+
+  // A wrong prediction can't starve a core for a second period.
+  claim every core, account in @accounts {
+    if (old @accounts)[core].is_paused {
+      account.predicted == account.budget and account.limit() == account.budget
+    }
+  }
+
+  claim never panics
+  claim never allocates
+  claim terminates
 
   for core, edit account in @accounts { account = account.next_period(counts[core]) }
   @first_donor = 0
@@ -101,8 +167,33 @@ pub fn Regulator.start_period(edit self, counts: [Accesses]) {
 pub fn Regulator.on_overflow(edit self, core: Size, count: Accesses) -> Verdict {
   require core < @accounts.size
 
+  // A core runs only as far as its limit, and is paused only when nothing is left for it.
+  claim (result is :pause) == @accounts[core].is_paused
+  claim if result is :run(more) { more > 0 and count + more == @accounts[core].limit() }
+  claim if result is :pause {
+    (every account in @accounts { account.pooled == 0 })
+      and ((old @accounts)[core].is_paused or count >= @accounts[core].grant())
+  }
+
+  // A paused core stays paused, and no other core loses what it was told that it could use.
+  claim if (old @accounts)[core].is_paused { identical(self, old self) }
+  claim @only_affected(core, old self)
+
+  claim never panics
+  claim never allocates
+  claim terminates
+
   // A second top-up is only needed if a slow interrupt let the core run past its limit.
   while not @accounts[core].is_paused {
+    invariant @has_settings_of(old self) and @only_affected(core, old self)
+    invariant if (old @accounts)[core].is_paused {
+      identical(self, old self)
+    } else if @accounts[core].is_paused {
+      count >= @accounts[core].grant()
+    }
+
+    decreases @accounts.sum(account => account.pooled) + Int(not @accounts[core].is_paused)
+
     limit = @accounts[core].limit()
     if count < limit { return :run(limit - count) }
     @top_up_or_pause(core)
@@ -135,4 +226,13 @@ fn Regulator.top_up_or_pause(edit self, core: Size) {
   }
 
   @accounts[core].borrowed += loan
+}
+
+// Whether every other core has the limit that it had before, and is as paused as it was.
+pub spec fn Regulator.only_affected(self, core: Size, before: Regulator) -> Bool {
+  @accounts.size == before.accounts.size and every other, account in @accounts {
+    other == core
+      or (account.limit() == before.accounts[other].limit()
+        and account.is_paused == before.accounts[other].is_paused)
+  }
 }
