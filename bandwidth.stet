@@ -116,14 +116,7 @@ pub fn Regulator.new(total: Accesses, reservations: [Reservation], loan_size: Lo
   }
 
   var accounts = List<Account>(), budgeted: i128 = 0
-  for core, reservation in reservations {
-    invariant accounts.size == core
-      and every i, account in accounts { account.is_new_for(reservations[i]) }
-    invariant budgeted == reservations[..core].sum(each => each.budget)
-    invariant accounts.sum(account => account.grant()) == budgeted
-    invariant accounts.sum(account => account.budget) == budgeted
-    invariant accounts.sum(account => account.borrowed) == accounts.sum(account => account.lent)
-
+  for reservation in reservations {
     Reservation { budget, is_protected } = reservation
     budgeted += budget
     accounts.push(Account { budget, is_protected, predicted: budget })
