@@ -54,7 +54,16 @@ pub fn Account.donation(self) -> Int {
 pub fn Account.grant(self) -> Int { @budget - @lent + @borrowed }
 
 // The count at which the core's counter should overflow.
-pub fn Account.limit(self) -> Int { @grant() - @pooled }
+pub fn Account.limit(self) -> Int {
+  // A protected core can always use its whole budget.
+  claim if @is_protected { result >= @budget }
+
+  // No access can be used by both its donor and a borrower.
+  claim result + @pooled + @lent == @budget + @borrowed
+  claim result <= @grant()
+
+  @grant() - @pooled
+}
 
 pub spec fn Account.is_new_for(self, reservation: Reservation) -> Bool {
   @budget == reservation.budget
