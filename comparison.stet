@@ -64,8 +64,8 @@ fn Comparison.core_table(self) -> Text {
         policy.name,
         "{core}",
         report.accesses.with_commas(),
-        report.borrowed.with_commas(),
-        report.lent.with_commas(),
+        with_commas(report.borrowed),
+        with_commas(report.lent),
         report.overflows.with_commas(),
         milliseconds(report.paused),
       ])
@@ -94,4 +94,15 @@ fn format_rows(rows: [List<Text>]) -> Text {
 
 fn milliseconds(time: Duration) -> Text {
   "{time.ms().with_commas()}.{(time.micros() % 1000).zero_pad(3)} ms"
+}
+
+// An i128 has no `with_commas` of its own.
+fn with_commas(count: i128) -> Text {
+  var rest = count, groups = ""
+  while rest >= 1000 {
+    groups = ",{Int(rest % 1000).zero_pad(3)}{groups}"
+    rest /= 1000
+  }
+
+  "{rest}{groups}"
 }

@@ -56,3 +56,6 @@ test "starved cores show no mean delay and no percentage" {
     With sharing, the renders made 0 more accesses than with fixed budgets.
     """
 }
+
+expect with_commas(999) == "999" and with_commas(1000) == "1,000"
+expect with_commas(i128(Int.max_value()) + 1) == "9,223,372,036,854,775,808"

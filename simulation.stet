@@ -35,8 +35,8 @@ pub type Policy = unregulated | fixed | sharing
 // One core's totals for a whole run.
 pub data CoreReport {
   accesses: Int = 0,
-  borrowed: Int = 0,
-  lent: Int = 0,
+  borrowed: i128 = 0,  // A loan counts even if it goes unused, so these can outgrow an Int.
+  lent: i128 = 0,
   overflows: Int = 0,
   paused: Duration = 0s,
   frames: FrameReport? = none,  // Only playback has frames.

@@ -147,3 +147,19 @@ test "a core whose share rounds down to nothing just waits" {
   policy = each(Policy.all)
   expect run(scenario, policy, 50us) == plain_run(scenario, policy, 50)
 }
+
+test "loans far larger than the bus can use are totaled exactly" {
+  most = (1 << 48) - 1
+  cores: List<Core> = [Core { task: :render(1), budget: 0 }, Core { task: :idle, budget: most }]
+  scenario = Scenario { bus_capacity: 1, period: 1us, total: most, loan_size: most, cores }
+
+  // The idle core keeps half as much in each period, and the rest is lent in one loan.
+  var expected: i128 = 0, kept = most
+  for _ in 0..40_000 {
+    expected += most - kept
+    kept /= 2
+  }
+
+  reports = run(scenario, :sharing, 40ms)
+  expect reports[0].borrowed == expected and reports[1].lent == expected
+}
