@@ -18,3 +18,8 @@
 - Loans go to whoever asks first, and come from the lowest-numbered donor that has anything left.
 - Donations are only made as a period starts, so that's when a paused core gets more.
 - Accesses that slip past a limit come out of that period's loans. If the pool can't cover them, the core is paused and owes nothing later.
+- Cores that overflow in the same microsecond are served in order, so lower-numbered renders borrow a little more.
+- A loan is reported as borrowed and lent even if the period ends before it's used.
+- A frame is due when the next one arrives. A late frame holds up the next, and none is dropped.
+- A frame that's unfinished when a run ends counts as late if it was due, and its delay so far counts toward the worst but not the mean.
+- The limits come from the width of a counter: a total or a frame is under 2^48 accesses, a rate is at most 2^20 a microsecond, and a run is at most 100 days.
