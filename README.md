@@ -86,4 +86,4 @@ The prediction's formula, the size and order of loans, and the whole simulator (
 
 ## Speed
 
-bench/main.stet measured about 4 ns for an overflow, with 4 cores or 4,096. The simulator jumps from event to event, and visits every core at each. It ran an hour of 4 cores in 1.4 s, and a minute of 64 cores in 4 s.
+bench/main.stet measured about 4 ns for an overflow, with 4 cores or 4,096. The simulator jumps from event to event, and visits every core at each. It ran an hour of 4 cores in about 1.5 s, and a minute of 64 cores in about 4 s.
