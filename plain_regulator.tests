@@ -1,7 +1,17 @@
 // A slow and obvious regulator to compare the real one with. Every access that's allowed is a
 // token, which is handed around singly.
 
-pub data PlainCore { budget: Int, is_protected: Bool, predicted: Int, tokens: Int, is_paused: Bool }
+pub data PlainCore {
+  budget: Int,
+  is_protected: Bool,
+  predicted: Int,
+  tokens: Int,
+  is_paused: Bool,
+
+  // These count the tokens that have changed hands in all periods so far.
+  borrowed: Int = 0,
+  lent: Int = 0,
+}
 
 // The pool has an item for each token in it, which is the core that donated it.
 pub data PlainRegulator { loan_size: Int, cores: List<PlainCore> = [], pool: List<Int> = [] }
@@ -37,21 +47,22 @@ pub fn PlainRegulator.start_period(edit self, counts: [Int]) {
 
 // Whether a core that has made `count` accesses may make another.
 pub fn PlainRegulator.allows(edit self, number: Int, count: Int) -> Bool {
-  edit core = @cores[number]
-  while not core.is_paused and count >= core.tokens {
+  while not @cores[number].is_paused and count >= @cores[number].tokens {
     if @pool.has(number) {
-      core.tokens += @pool.count(donor => donor == number)
+      @cores[number].tokens += @pool.count(donor => donor == number)
       @pool.retain(donor => donor != number)
     } else if @pool.first() is some(donor) {
       for _ in 0..@loan_size {
         if @pool.first() != donor { break }
         _ = @pool.remove(0)
-        core.tokens += 1
+        @cores[number].tokens += 1
+        @cores[number].borrowed += 1
+        @cores[donor].lent += 1
       }
     } else {
-      core.is_paused = true
+      @cores[number].is_paused = true
     }
   }
 
-  not core.is_paused
+  not @cores[number].is_paused
 }

@@ -11,7 +11,6 @@ type PlainCpu {
   report: CoreReport = CoreReport {},
 }
 
-// The reports leave out what was borrowed and lent.
 pub fn plain_run(scenario: Scenario, policy: Policy, end: Int) -> List<CoreReport> {
   run_cpus(scenario, policy, end).map(cpu => {
     :playback(playback) = cpu.task else return cpu.report
@@ -57,6 +56,11 @@ fn run_cpus(scenario: Scenario, policy: Policy, end: Int) -> List<PlainCpu> {
 
       cpu.fraction %= 1 << 20
     }
+  }
+
+  for core, edit cpu in cpus {
+    cpu.report.borrowed = regulator.cores[core].borrowed
+    cpu.report.lent = regulator.cores[core].lent
   }
 
   cpus

@@ -88,8 +88,7 @@ test "jumping between events matches simulating every access" (
   scenario = Scenario { bus_capacity, period: period * 1us, total, loan_size, cores }
   for policy in Policy.all {
     reports = run(scenario, policy, Int(end) * 1us)
-    expect reports.map(report => CoreReport { ..report, borrowed: 0, lent: 0 })
-      == plain_run(scenario, policy, end)
+    expect reports == plain_run(scenario, policy, end)
     expect reports.sum(report => report.borrowed) == reports.sum(report => report.lent)
     if policy is :unregulated { continue }
 
