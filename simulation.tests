@@ -1,3 +1,4 @@
+import random
 import ./plain_simulation { plain_run }
 
 // Alone, each frame takes 400 of its 1,000 microseconds. The render would fill the bus by itself.
@@ -85,14 +86,50 @@ test "jumping between events matches simulating every access" (
 ) {
   cores = samples.map(sample => sample.core())
   total = cores.sum(core => core.budget)
-  scenario = Scenario { bus_capacity, period: period * 1us, total, loan_size, cores }
+  check_run(Scenario { bus_capacity, period: period * 1us, total, loan_size, cores }, end)
+}
+
+// Each core's share of the bus is about its budget, so some cores lend while others run out. In a
+// generated scenario of this width, the bus would be too slow for any core to reach its limit.
+fn random_scenario(core_count: Size, seed: Int) -> Scenario {
+  var rng = random.new(seed), cores = List<Core>()
+  for _ in 0..core_count {
+    rate = rng.between(1, 12)
+    task: SampleTask = match rng.below(3) {
+      0 => :idle
+      1 => :render(rate)
+      else => :playback(rate, rng.between(5, 30), [rng.between(1, 9), 2, 5])
+    }
+
+    cores.push(SampleCore { task, budget: u8(rng.below(60)), is_protected: rng.chance(0.3) }.core())
+  }
+
+  total = cores.sum(core => core.budget)
+  Scenario {
+    bus_capacity: 3 * core_count,
+    period: 10us,
+    total,
+    loan_size: rng.between(1, 12),
+    cores,
+  }
+}
+
+test "machines of other widths match simulating every access" {
+  check_run(random_scenario(each(1, 2, 3, 5, 9, 17, 70), seed: each(0..12)), end: 95)
+}
+
+// Compares a run under each policy with the plain simulation's, and checks the rules on its
+// reports.
+fn check_run(scenario: Scenario, end: Int) {
+  Scenario { period, total, loan_size, cores, .. } = scenario
   for policy in Policy.all {
-    reports = run(scenario, policy, Int(end) * 1us)
+    reports = run(scenario, policy, end * 1us)
     expect reports == plain_run(scenario, policy, end)
     expect reports.sum(report => report.borrowed) == reports.sum(report => report.lent)
+    expect reports.sum(report => report.accesses) <= scenario.bus_capacity * end
     if policy is :unregulated { continue }
 
-    periods = Int(end).ceil_div(period)
+    periods = end.ceil_div(period.micros())
     for core, report in reports {
       expect report.accesses <= periods * cores[core].budget - report.lent + report.borrowed
       if cores[core].is_protected or policy is :fixed { expect report.lent == 0 }
@@ -101,6 +138,24 @@ test "jumping between events matches simulating every access" (
     // Apart from full loans, each core causes at most one pause, and one short loan or taking back.
     expect reports.sum(report => report.overflows) <= periods * (total / loan_size + 2 * cores.size)
   }
+}
+
+test "every core of a wide machine is protected, lends or is paused as it should be" {
+  group: List<Core> = [
+    Core { task: :idle, budget: 40, is_protected: true },
+    Core { task: :idle, budget: 40 },
+    Core { task: :render(10), budget: 25 },
+  ]
+  cores = List.filled_by(300, core => group[core % 3])
+  scenario = Scenario { bus_capacity: 1000, period: 10us, total: 10_500, loan_size: 20, cores }
+
+  // Each render is paused after 3 microseconds, and then, with a loan of 20, after 5.
+  expected: List<CoreReport> = [
+    CoreReport {},
+    CoreReport { lent: 20 },
+    CoreReport { accesses: 70, borrowed: 20, overflows: 3, paused: 12us },
+  ]
+  expect run(scenario, :sharing, 20us) == List.filled_by(300, core => expected[core % 3])
 }
 
 test "a machine with no cores reports nothing" {
