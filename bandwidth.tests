@@ -10,6 +10,11 @@ test "budgets have to add up to the total" {
   expect Regulator.new(100, reservations, 20).accounts.map(account => account.limit()) == [60, 40]
 }
 
+test "a refusal says which sum is which" {
+  refusal = WrongTotal { total: 99, budgeted: 100 }
+  expect "{refusal}" == "the budgets add up to 100 accesses, but the total is 99"
+}
+
 test "a core that has used its budget stays paused until the next period" {
   var regulator = regulator_of([60, 40])
   expect regulator.on_overflow(1, 40) == :pause

@@ -23,6 +23,73 @@ test "the gain counts the renders and not playback" {
   expect "{results}".ends_with("made 50 more accesses than with fixed budgets (66.7%).")
 }
 
+// The bus has room for them all. In the second period the idle cores donate half of their budgets,
+// and each render borrows from one of them. Playback needs 8 accesses a period, and falls behind.
+fn two_renders_and_two_donors() -> Scenario {
+  frames = Playback { rate: 2, frame_interval: 5us, frame_sizes: [4] }
+  scenario_of([
+    Core { task: :render(2), budget: 4 },
+    Core { task: :idle, budget: 12 },
+    Core { task: :render(3), budget: 9, is_protected: true },
+    Core { task: :playback(frames), budget: 6 },
+    Core { task: :idle, budget: 20 },
+  ])
+}
+
+test "the gain counts every render, protected or not" {
+  results = compare(two_renders_and_two_donors(), 20us)
+  expect Policy.all.map(policy => results.render_accesses(policy)) == [40 + 60, 8 + 18, 14 + 28]
+  expect results.render_gain() == 6 + 10
+}
+
+test "each number is printed in its own row and column" {
+  expect "{compare(two_renders_and_two_donors(), 20us)}" == """
+    policy       core  frames  late  mean delay  worst delay
+    unregulated     3       4     0    0.000 ms     0.000 ms
+    fixed           3       3     2    0.001 ms     0.004 ms
+    sharing         3       3     2    0.001 ms     0.004 ms
+
+    policy       core  accesses  borrowed  lent  overflows    paused
+    unregulated     0        40         0     0          0  0.000 ms
+    unregulated     1         0         0     0          0  0.000 ms
+    unregulated     2        60         0     0          0  0.000 ms
+    unregulated     3        16         0     0          0  0.000 ms
+    unregulated     4         0         0     0          0  0.000 ms
+    fixed           0         8         0     0          2  0.014 ms
+    fixed           1         0         0     0          0  0.000 ms
+    fixed           2        18         0     0          2  0.012 ms
+    fixed           3        12         0     0          2  0.007 ms
+    fixed           4         0         0     0          0  0.000 ms
+    sharing         0        14         6     0          3  0.011 ms
+    sharing         1         0         0     6          0  0.000 ms
+    sharing         2        28        10     0          3  0.009 ms
+    sharing         3        12         0     0          2  0.007 ms
+    sharing         4         0         0    10          0  0.000 ms
+
+    With sharing, the renders made 16 more accesses than with fixed budgets (61.5%).
+    """
+}
+
+test "the table shows each playback, and what lending cost the one that isn't protected" {
+  frames = Playback { rate: 2, frame_interval: 15us, frame_sizes: [1, 8] }
+  scenario = scenario_of([
+    Core { task: :playback(frames), budget: 8 },
+    Core { task: :playback(frames), budget: 8, is_protected: true },
+    Core { task: :render(5), budget: 0 },
+  ])
+
+  // Core 0 has lent 4 by the time its large frame arrives, and has to finish it in the next period.
+  expect compare(scenario, 30us).frame_table().lines() == [
+    "policy       core  frames  late  mean delay  worst delay",
+    "unregulated     0       2     0    0.000 ms     0.000 ms",
+    "unregulated     1       2     0    0.000 ms     0.000 ms",
+    "fixed           0       2     0    0.000 ms     0.000 ms",
+    "fixed           1       2     0    0.000 ms     0.000 ms",
+    "sharing         0       2     0    0.001 ms     0.003 ms",
+    "sharing         1       2     0    0.000 ms     0.000 ms",
+  ]
+}
+
 test "sharing can cost the renders, if the total is more than the bus can carry" {
   frames = Playback { rate: 10, frame_interval: 1ms, frame_sizes: [1000] }
   scenario = scenario_of([

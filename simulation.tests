@@ -192,6 +192,13 @@ test "a period and a frame interval can be as long as any Duration" {
   expect run(scenario, :sharing, 1h)[0].frames is some(FrameReport { finished: 1, late: 0, .. })
 }
 
+test "a pause that outlasts the longest jump is counted in full" {
+  cores: List<Core> = [Core { task: :render(10), budget: 25 }]
+  scenario = Scenario { bus_capacity: 10, period: 1m, total: 25, loan_size: 1, cores }
+  expect run(scenario, each(:fixed, :sharing), 2m)
+    == [CoreReport { accesses: 50, overflows: 2, paused: 2m - 6us }]
+}
+
 test "a core whose share rounds down to nothing just waits" {
   cores: List<Core> = [
     Core { task: :render(1), budget: 5 },
