@@ -120,6 +120,7 @@ pub fn Regulator.new(total: Accesses, reservations: [Reservation], loan_size: Lo
   claim fails == (reservations.sum(each => each.budget) != total)
   claim if succeeds {
     result.total == total
+      and result.loan_size == loan_size
       and result.accounts.size == reservations.size
       and every core, account in result.accounts { account.is_new_for(reservations[core]) }
   }
@@ -181,6 +182,24 @@ pub fn Regulator.on_overflow(edit self, core: Size, count: Accesses) -> Verdict 
   claim if (old @accounts)[core].is_paused { identical(self, old self) }
   claim @only_affected(core, old self)
 
+  spec before = (old @accounts)[core]
+
+  // An overflow below the limit changes nothing, and no overflow lowers the core's own limit.
+  claim if count < before.limit() { identical(self, old self) }
+  claim @accounts[core].limit() >= before.limit()
+
+  // A core takes back all that's left of its own donation, and only borrows if that's too little.
+  claim if count >= before.limit() {
+    @accounts[core].pooled == 0 and @accounts[core].lent == before.lent
+  }
+
+  claim if count < before.grant() { @accounts[core].borrowed == before.borrowed }
+
+  // It stops borrowing as soon as it can run, so it never holds more than one loan unused.
+  claim if @accounts[core].borrowed > before.borrowed {
+    @accounts[core].limit() <= count + @loan_size
+  }
+
   claim never panics
   claim never allocates
   claim terminates
@@ -192,6 +211,12 @@ pub fn Regulator.on_overflow(edit self, core: Size, count: Accesses) -> Verdict 
       identical(self, old self)
     } else if @accounts[core].is_paused {
       count >= @accounts[core].grant()
+    }
+
+    invariant identical(self, old self) or (count >= before.limit() and @accounts[core].pooled == 0)
+    invariant @accounts[core].lent == before.lent and @accounts[core].borrowed >= before.borrowed
+    invariant if @accounts[core].borrowed > before.borrowed {
+      count >= before.grant() and @accounts[core].limit() <= count + @loan_size
     }
 
     decreases @accounts.sum(account => account.pooled) + Int(not @accounts[core].is_paused)
