@@ -157,6 +157,16 @@ pub fn Regulator.start_period(edit self, counts: [Accesses]) {
     }
   }
 
+  // A core can repeat what it just did, up to its budget, without asking for anything back.
+  claim every core, account in @accounts { account.limit() >= min(counts[core], account.budget) }
+
+  // An idle core can't hoard its budget, since its prediction halves in each period.
+  claim every core, before in old @accounts {
+    if counts[core] == 0 and not before.is_paused {
+      @accounts[core].predicted <= before.predicted / 2
+    }
+  }
+
   claim never panics
   claim never allocates
   claim terminates
@@ -181,6 +191,9 @@ pub fn Regulator.on_overflow(edit self, core: Size, count: Accesses) -> Verdict 
   // A paused core stays paused, and no other core loses what it was told that it could use.
   claim if (old @accounts)[core].is_paused { identical(self, old self) }
   claim @only_affected(core, old self)
+
+  // Predictions, and so donations, are only made as a period starts.
+  claim @has_predictions_of(old self)
 
   spec before = (old @accounts)[core]
 
@@ -207,6 +220,7 @@ pub fn Regulator.on_overflow(edit self, core: Size, count: Accesses) -> Verdict 
   // A second top-up is only needed if a slow interrupt let the core run past its limit.
   while not @accounts[core].is_paused {
     invariant @has_settings_of(old self) and @only_affected(core, old self)
+    invariant @has_predictions_of(old self)
     invariant if (old @accounts)[core].is_paused {
       identical(self, old self)
     } else if @accounts[core].is_paused {
@@ -262,4 +276,9 @@ pub spec fn Regulator.only_affected(self, core: Size, before: Regulator) -> Bool
       or (account.limit() == before.accounts[other].limit()
         and account.is_paused == before.accounts[other].is_paused)
   }
+}
+
+pub spec fn Regulator.has_predictions_of(self, other: Regulator) -> Bool {
+  @accounts.size == other.accounts.size
+    and every core, account in @accounts { account.predicted == other.accounts[core].predicted }
 }
