@@ -139,11 +139,48 @@ pub type Machine {
 }
   claim @cpus.size == @regulator.accounts.size and @counts.size == @cpus.size
 
+  // The totals never show a loan from a protected core, or a loan that has no lender.
+  claim every core, cpu in @cpus {
+    if @regulator.accounts[core].is_protected { cpu.totals.lent == 0 }
+  }
+  claim every cpu in @cpus { cpu.totals.borrowed >= 0 and cpu.totals.lent >= 0 }
+  claim @cpus.sum(cpu => cpu.totals.borrowed) == @cpus.sum(cpu => cpu.totals.lent)
+
+pub spec fn Machine.is_set_up_for(self, scenario: Scenario, policy: Policy) -> Bool {
+  @regulator.total == scenario.total
+    and @regulator.loan_size == scenario.loan_size
+    and @regulator.accounts.size == scenario.cores.size
+    and every core, account in @regulator.accounts {
+      account.budget == scenario.cores[core].budget
+        and account.is_protected == (scenario.cores[core].is_protected or policy is :fixed)
+    }
+}
+
+pub spec fn Machine.is_between_periods(self) -> Bool {
+  every account in @regulator.accounts { not account.is_paused }
+}
+
+// Whether the cores have made no more accesses than that many periods granted them.
+pub spec fn Machine.is_within_grants(self, periods: Int) -> Bool {
+  @cpus.sum(cpu => cpu.totals.accesses) <= periods * @regulator.total and every core, cpu in @cpus {
+    cpu.totals.accesses
+      <= periods * @regulator.accounts[core].budget - cpu.totals.lent + cpu.totals.borrowed
+  }
+}
+
 spec fn Machine.obeys_regulator(self) -> Bool {
   every core, cpu in @cpus { cpu.obeys(@regulator.accounts[core]) }
 }
 
 pub fn Machine.new(scenario: Scenario, policy: Policy) -> Machine {
+  claim fails == (scenario.cores.sum(core => core.budget) != scenario.total)
+  claim if succeeds {
+    result.is_set_up_for(scenario, policy)
+      and result.now == 0
+      and result.is_between_periods()
+      and result.is_within_grants(periods: 0)
+  }
+
   reservations = scenario.cores.map(core => {
     Reservation { budget: core.budget, is_protected: core.is_protected or policy is :fixed }
   })
@@ -157,25 +194,96 @@ pub fn Machine.new(scenario: Scenario, policy: Policy) -> Machine {
 }
 
 pub fn Machine.run_unregulated(edit self, end: Int) {
-  while @now < end { @run_to_next_event(end) }
+  claim @regulator.has_settings_of(old @regulator)
+
+  while @now < end {
+    invariant @regulator.has_settings_of(old @regulator)
+
+    @run_to_next_event(end)
+  }
+}
+
+// Whether a core's totals show that it kept the rules, in the period that it began as `before` and
+// with `account`. Its account for the next period is `next`.
+spec fn Cpu.kept_rules(self, before: Cpu, account: Account, next: Account) -> Bool {
+  made = @totals.accesses - before.totals.accesses
+  lent = @totals.lent - before.totals.lent
+  grant = account.budget - lent + (@totals.borrowed - before.totals.borrowed)
+
+  0 <= lent <= account.budget - account.predicted
+    and 0 <= made <= grant
+    and (if @is_paused { made == grant and next.limit() == account.budget })
+    and next.limit() >= min(made, account.budget)
 }
 
 pub fn Machine.run_period(edit self, end: Int) {
+  proved require @is_between_periods() and @now <= end
+  claim @is_between_periods() and @now == end
+  claim @regulator.has_settings_of(old @regulator)
+  claim every core, cpu in @cpus {
+    cpu.kept_rules((old @cpus)[core], (old @regulator).accounts[core], @regulator.accounts[core])
+  }
+
+  // Together, the cores make no more accesses in a period than the total.
+  claim @cpus.sum(cpu => cpu.totals.accesses)
+    <= (old @cpus).sum(cpu => cpu.totals.accesses) + @regulator.total
+
   for core, edit cpu in @cpus {
+    invariant every other, each in @cpus { each.totals == (old @cpus)[other].totals }
+    invariant every other in 0..core {
+      @cpus[other].count == 0 and @cpus[other].obeys(@regulator.accounts[other])
+    }
+
     cpu.count = 0
     cpu.limit = @regulator.accounts[core].limit()
     cpu.is_paused = false
   }
 
-  while @now < end { @run_to_next_event(end) }
+  spec started = @cpus
+  while @now < end {
+    invariant @now <= end and @obeys_regulator()
+    invariant @regulator.has_settings_of(old @regulator)
+    invariant @regulator.has_predictions_of(old @regulator)
+    invariant every core, cpu in @cpus { cpu.has_counted_since(started[core]) }
 
+    @run_to_next_event(end)
+  }
+
+  spec ended = @cpus
   for core, edit cpu in @cpus {
+    invariant every other in core..@cpus.size { identical(@cpus[other], ended[other]) }
+    invariant every other in 0..core {
+      @counts[other] == ended[other].count
+        and @cpus[other].is_paused == ended[other].is_paused
+        and @cpus[other].totals.accesses == ended[other].totals.accesses
+        and @cpus[other].totals.borrowed
+          == ended[other].totals.borrowed + @regulator.accounts[other].borrowed
+        and @cpus[other].totals.lent == ended[other].totals.lent + @regulator.accounts[other].lent
+    }
+
+    invariant @cpus.sum(each => each.totals.borrowed) - @cpus.sum(each => each.totals.lent)
+      == @regulator.accounts[..core].sum(account => account.borrowed)
+        - @regulator.accounts[..core].sum(account => account.lent)
+
     @counts[core] = cpu.count
     cpu.totals.borrowed += @regulator.accounts[core].borrowed
     cpu.totals.lent += @regulator.accounts[core].lent
   }
 
+  proof accesses_add_up(@cpus, old @cpus, @regulator.accounts)
   @regulator.start_period(@counts)
+}
+
+proof fn accesses_add_up(cpus: [Cpu], before: [Cpu], accounts: [Account]) {
+  require cpus.size == accounts.size and before.size == accounts.size
+  require every core, cpu in cpus {
+    cpu.totals.accesses <= before[core].totals.accesses + accounts[core].grant()
+  }
+
+  claim cpus.sum(cpu => cpu.totals.accesses)
+    <= before.sum(cpu => cpu.totals.accesses) + accounts.sum(account => account.grant())
+
+  if cpus.size > 0 { accesses_add_up(cpus[1..], before[1..], accounts[1..]) }
 }
 
 fn Machine.run_to_next_event(edit self, end: Int) {
@@ -183,6 +291,19 @@ fn Machine.run_to_next_event(edit self, end: Int) {
   claim if (old self).obeys_regulator() { @obeys_regulator() }
   claim @regulator.has_settings_of(old @regulator) and @regulator.has_predictions_of(old @regulator)
   claim every core, cpu in @cpus { cpu.has_counted_since((old @cpus)[core]) }
+
+  // A paused core stays paused and makes no accesses, and none is paused while the pool has any.
+  claim if (old self).obeys_regulator() {
+    every core, cpu in @cpus {
+      before = (old @cpus)[core]
+      (if before.is_paused {
+        cpu.is_paused and cpu.totals.accesses == before.totals.accesses
+      })
+        and if cpu.is_paused {
+          every account in @regulator.accounts { account.pooled == 0 }
+        }
+    }
+  }
 
   var demand = 0
   for cpu in @cpus {
@@ -205,7 +326,11 @@ fn Machine.run_to_next_event(edit self, end: Int) {
     invariant @regulator.has_predictions_of(old @regulator)
     invariant every other, each in @cpus { each.has_counted_since((old @cpus)[other]) }
     invariant if (old self).obeys_regulator() {
-      every other, each in @cpus { each.obeys(@regulator.accounts[other]) }
+      every other, each in @cpus {
+        before = (old @cpus)[other]
+        each.obeys(@regulator.accounts[other])
+          and if before.is_paused { each.is_paused and each.count == before.count }
+      }
     }
 
     cpu.advance(core, edit @regulator, jump, @now)
@@ -213,6 +338,14 @@ fn Machine.run_to_next_event(edit self, end: Int) {
 }
 
 pub fn Machine.reports(self) -> List<CoreReport> {
+  claim result.size == @cpus.size
+  claim every core, report in result {
+    report == CoreReport { ..@cpus[core].totals, frames: report.frames }
+  }
+
+  claim result.sum(report => report.accesses) == @cpus.sum(cpu => cpu.totals.accesses)
+  claim result.sum(report => report.borrowed) == result.sum(report => report.lent)
+
   @cpus.map(cpu => {
     :playback(player) = cpu.work else return cpu.totals
     CoreReport { ..cpu.totals, frames: player.report(@now) }

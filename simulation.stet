@@ -44,13 +44,45 @@ pub data CoreReport {
 
 // Returns a report for each of the scenario's cores, in order.
 pub fn run(scenario: Scenario, policy: Policy, time: RunTime) -> List<CoreReport> fails WrongTotal {
+  spec periods = time.micros().ceil_div(scenario.period.micros())
+
+  claim fails == (scenario.cores.sum(core => core.budget) != scenario.total)
+  claim if succeeds { result.size == scenario.cores.size }
+
+  // A protected core lends nothing, and with fixed budgets no core does.
+  claim if succeeds {
+    every core, report in result {
+      if scenario.cores[core].is_protected or policy is :fixed { report.lent == 0 }
+    }
+  }
+
+  // Everything that was borrowed was lent.
+  claim if succeeds {
+    result.sum(report => report.borrowed) == result.sum(report => report.lent)
+  }
+
+  // However greedy the cores are, none gets more than its grants, nor all of them more than the
+  // total.
+  claim if succeeds and policy is not :unregulated {
+    result.sum(report => report.accesses) <= periods * scenario.total
+      and every core, report in result {
+        report.accesses <= periods * scenario.cores[core].budget - report.lent + report.borrowed
+      }
+  }
+
   var simulated = Machine.new(scenario, policy)
   end = time.micros()
   if policy is :unregulated {
     simulated.run_unregulated(end)
   } else {
+    spec var done = 0
     while simulated.now < end {
+      invariant simulated.is_set_up_for(scenario, policy) and simulated.is_between_periods()
+      invariant done <= periods and simulated.now == min(done * scenario.period.micros(), end)
+      invariant simulated.is_within_grants(done)
+
       simulated.run_period(min(simulated.now + scenario.period.micros(), end))
+      spec done += 1
     }
   }
 
