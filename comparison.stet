@@ -9,8 +9,27 @@ import ./simulation { CoreReport, Policy, RunTime, Scenario }
 pub type Comparison { render_cores: List<Size>, runs: List<List<CoreReport>> }
 
 pub fn compare(scenario: Scenario, time: RunTime) -> Comparison fails WrongTotal {
+  claim fails == (scenario.cores.sum(core => core.budget) != scenario.total)
+
+  // Each policy has the reports of its own run, and its total counts every render and nothing else.
+  claim if succeeds {
+    every policy: Policy {
+      result.reports(policy) == simulation.run(scenario, policy, time)
+    }
+  }
+
+  claim if succeeds {
+    every policy: Policy {
+      if result.render_accesses(policy) returns accesses {
+        accesses == made_by_renders(scenario, result.reports(policy))
+      }
+    }
+  }
+
   var render_cores = List<Size>()
   for number, core in scenario.cores {
+    invariant render_cores == range_list(0, number).filter(each => is_render(scenario, each))
+
     if core.task is :render(_) { render_cores.push(number) }
   }
 
@@ -18,6 +37,16 @@ pub fn compare(scenario: Scenario, time: RunTime) -> Comparison fails WrongTotal
     render_cores,
     runs: Policy.all.map(policy => simulation.run(scenario, policy, time)),
   }
+}
+
+pub spec fn is_render(scenario: Scenario, core: Int) -> Bool {
+  scenario.cores.get(core)?.task is some(:render(_))
+}
+
+pub spec fn made_by_renders(scenario: Scenario, reports: [CoreReport]) -> Int {
+  range_list(0, scenario.cores.size)
+    .filter(core => is_render(scenario, core))
+    .sum(core => reports.get(core)?.accesses else 0)
 }
 
 // A report for each of the scenario's cores, in order.
