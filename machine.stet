@@ -115,6 +115,8 @@ fn Cpu.advance(edit self, core: Size, edit regulator: Regulator, jump: Jump, now
       accesses == progress / fractions_per_access
     }
 
+    decreases accesses - (@limit - @count)
+
     @totals.overflows += 1
     match regulator.on_overflow(core, count: @limit) {
       :run(more) => @limit += more

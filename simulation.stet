@@ -70,6 +70,8 @@ pub fn run(scenario: Scenario, policy: Policy, time: RunTime) -> List<CoreReport
       }
   }
 
+  claim terminates
+
   var simulated = Machine.new(scenario, policy)
   end = time.micros()
   if policy is :unregulated {

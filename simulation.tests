@@ -224,3 +224,58 @@ test "loans far larger than the bus can use are totaled exactly" {
   reports = run(scenario, :sharing, 40ms)
   expect reports[0].borrowed == expected and reports[1].lent == expected
 }
+
+// A number from `low` to `high` that's often at either end, and otherwise of any magnitude.
+fn any_magnitude(edit rng: random.Rng, low: Int, high: Int) -> Int {
+  match rng.below(4) {
+    0 => low
+    1 => high
+    else => max(low, rng.between(low, high) >> rng.below(40))
+  }
+}
+
+// The claims on `run` don't rule out a panic, and the plain simulation can only reach small
+// numbers.
+test "a run with numbers of any size stays within the bus and the clock" (seed: Int) {
+  var rng = random.new(seed), cores = List<Core>(), total = 0
+  most = (1 << 48) - 1
+  end = any_magnitude(edit rng, 1, 2400h.micros())
+
+  // A run takes time for each period, frame and loan, so there are only some 20 of each.
+  shortest = end.ceil_div(20)
+  for _ in 0..rng.between(1, 8) {
+    rate = any_magnitude(edit rng, 1, 1 << 20)
+    frames = Playback {
+      rate,
+      frame_interval: any_magnitude(edit rng, shortest, 1 << 60) * 1us,
+      frame_sizes: [any_magnitude(edit rng, 1, most), any_magnitude(edit rng, 1, most)],
+    }
+
+    tasks: List<Task> = [:idle, :render(rate), :playback(frames)]
+    budget = any_magnitude(edit rng, 0, most - total)
+    total += budget
+    cores.push(Core { task: tasks[rng.below(3)], budget, is_protected: rng.chance(0.3) })
+  }
+
+  scenario = Scenario {
+    bus_capacity: any_magnitude(edit rng, 1, 1 << 20),
+    period: any_magnitude(edit rng, shortest, end) * 1us,
+    total,
+    loan_size: any_magnitude(edit rng, 1 + total / 20, most),
+    cores,
+  }
+
+  for policy in Policy.all {
+    reports = run(scenario, policy, end * 1us)
+    expect reports.sum(report => report.accesses) <= scenario.bus_capacity * end
+    for report in reports {
+      expect 0s <= report.paused < end * 1us
+      if policy is :unregulated {
+        expect report == CoreReport { accesses: report.accesses, frames: report.frames }
+      }
+
+      frames = report.frames else continue
+      expect 0s <= (frames.mean_delay else 0s) <= frames.worst_delay <= end * 1us
+    }
+  }
+}
