@@ -99,9 +99,6 @@ fn Cpu.advance(edit self, core: Size, edit regulator: Regulator, jump: Jump, now
   if @work is :playback(player) { accesses = min(accesses, player.accesses_left) }
 
   while accesses > @limit - @count {
-    invariant regulator.has_settings_of(old regulator)
-    invariant regulator.has_predictions_of(old regulator)
-    invariant regulator.only_affected(core, old regulator)
     invariant if (old self).obeys((old regulator).accounts[core]) {
       @limit == regulator.accounts[core].limit()
         and @is_paused == regulator.accounts[core].is_paused
@@ -109,10 +106,6 @@ fn Cpu.advance(edit self, core: Size, edit regulator: Regulator, jump: Jump, now
         and accesses >= 0
         and (if @is_paused { accesses >= @limit - @count })
         and (if old @is_paused { @is_paused and @limit == old @limit })
-    }
-
-    invariant if @work is :render(_) and not @is_paused {
-      accesses == progress / fractions_per_access
     }
 
     decreases accesses - (@limit - @count)
@@ -198,11 +191,7 @@ pub fn Machine.new(scenario: Scenario, policy: Policy) -> Machine {
 pub fn Machine.run_unregulated(edit self, end: Int) {
   claim @regulator.has_settings_of(old @regulator)
 
-  while @now < end {
-    invariant @regulator.has_settings_of(old @regulator)
-
-    @run_to_next_event(end)
-  }
+  while @now < end { @run_to_next_event(end) }
 }
 
 // Whether a core's totals show that it kept the rules, in the period that it began as `before` and
