@@ -239,7 +239,9 @@ fn any_magnitude(edit rng: random.Rng, low: Int, high: Int) -> Int {
 test "a run with numbers of any size stays within the bus and the clock" (seed: Int) {
   var rng = random.new(seed), cores = List<Core>(), total = 0
   most = (1 << 48) - 1
-  end = any_magnitude(edit rng, 1, 2400h.micros())
+
+  // The longest runs take two million jumps, so they get no more weight than other magnitudes.
+  end = max(1, 2400h.micros() >> rng.below(44))
 
   // A run takes time for each period, frame and loan, so there are only some 20 of each.
   shortest = end.ceil_div(20)
