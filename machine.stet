@@ -189,6 +189,7 @@ pub fn Machine.new(scenario: Scenario, policy: Policy) -> Machine {
 }
 
 pub fn Machine.run_unregulated(edit self, end: Int) {
+  claim @now == max(old @now, end)
   claim @regulator.has_settings_of(old @regulator)
 
   while @now < end { @run_to_next_event(end) }
@@ -211,6 +212,9 @@ pub fn Machine.run_period(edit self, end: Int) {
   proved require @is_between_periods() and @now <= end
   claim @is_between_periods() and @now == end
   claim @regulator.has_settings_of(old @regulator)
+
+  // Each core lends only its predicted leftovers, and stays within its grant. One that's paused has
+  // used all of that, and has its whole budget in the next period.
   claim every core, cpu in @cpus {
     cpu.kept_rules((old @cpus)[core], (old @regulator).accounts[core], @regulator.accounts[core])
   }
@@ -283,17 +287,18 @@ fn Machine.run_to_next_event(edit self, end: Int) {
   claim @regulator.has_settings_of(old @regulator) and @regulator.has_predictions_of(old @regulator)
   claim every core, cpu in @cpus { cpu.has_counted_since((old @cpus)[core]) }
 
-  // A paused core stays paused and makes no accesses, and none is paused while the pool has any.
+  // A paused core stays paused, and makes no accesses.
   claim if (old self).obeys_regulator() {
-    every core, cpu in @cpus {
-      before = (old @cpus)[core]
-      (if before.is_paused {
-        cpu.is_paused and cpu.totals.accesses == before.totals.accesses
-      })
-        and if cpu.is_paused {
-          every account in @regulator.accounts { account.pooled == 0 }
-        }
+    every core, before in old @cpus {
+      if before.is_paused {
+        @cpus[core].is_paused and @cpus[core].totals.accesses == before.totals.accesses
+      }
     }
+  }
+
+  // No core is paused while the pool has anything left.
+  claim if (old self).obeys_regulator() and @cpus.any(cpu => cpu.is_paused) {
+    every account in @regulator.accounts { account.pooled == 0 }
   }
 
   var demand = 0
