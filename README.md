@@ -79,10 +79,34 @@ These hold for the regulator, after any sequence of calls:
 - The cores' grants add up exactly to the total. A donation counts in its donor's grant until it's borrowed.
 - A core is never told to run past its grant. Once paused, it stays paused until the next period.
 - A core is paused only when it has used its grant and the pool is empty.
-- A core that was paused has its whole budget in the next period.
-- The two handlers always finish and never panic, given a core that exists and a count for each core. Those arguments and the ranges of numbers are checked at run time. The compiler also checks that the handlers don't allocate.
+- An overflow below the limit changes nothing. No overflow lowers the core's own limit, or changes another core's limit or any prediction.
+- A core takes back what's left of its own donation before it borrows, and a loan never puts its limit more than `loan_size` past its count.
+- A core that was paused has its whole budget in the next period. Every core starts a period with at least what it used in the last, up to its budget.
+- If a core made no accesses and wasn't paused, its prediction falls by at least half. All of an unprotected core's predicted leftovers are pooled.
+- The two handlers always finish and never panic, given a core that exists and a count for each core. Those arguments and the ranges of numbers are checked at run time. The compiler also checks that the handlers don't allocate. There's no proved limit on their time: an overflow takes a step for each loan that it needs to cover the count.
 
-The prediction's formula, the size and order of loans, and the whole simulator (its counters, pauses, delays and reports) are only tested. The tests compare them with a regulator that hands out single tokens, and a simulation that visits every access.
+These hold for the simulated machine, with any number of cores, in every period of a regulated run:
+
+- The regulator has the scenario's budgets, protected marks and loan size. With fixed budgets, every core is protected.
+- Each core has the limit that the regulator gave it, and is paused exactly when the regulator says so.
+- No core makes more accesses than its grant, and together they make no more than the total.
+- A core is paused only when it has used its grant and the pool is empty. It then makes no accesses until the next period, when it has its whole budget.
+
+And these hold for the results:
+
+- `run` and `compare` refuse a scenario exactly when its budgets don't add up to its total, and `run` never loops forever.
+- A protected core's report shows nothing lent, and the reports show as much borrowed as lent.
+- In a regulated run, no core's reported accesses exceed its budget for each period begun, plus what it borrowed, less what it lent. Together they don't exceed the total for each period begun.
+- A comparison holds each policy's own run, and `render_accesses` adds up every render and nothing else.
+
+The proofs about the machine and the results cover calls that return. The simulator's arithmetic is checked at run time, and isn't proved never to panic. They also say nothing of how fast a core runs, so only the tests would notice a bus that served too little.
+
+## What's only tested
+
+- The prediction's exact formula, and the exact size and order of loans, are compared with a regulator that hands out single tokens.
+- The bus's shares, the timing of events, playback's delays and the exact numbers in each report, loans included, are compared with a simulation that visits every access, on up to 70 cores. A run of 300 cores is compared with answers worked out by hand.
+- Runs with numbers of every allowed size don't panic, carry more than the bus can, or report a negative delay. An unregulated run has no pauses or loans.
+- `render_gain`, its percentage and the printed tables are compared with answers worked out by hand.
 
 ## Speed
 

@@ -208,7 +208,7 @@ pub fn Regulator.on_overflow(edit self, core: Size, count: Accesses) -> Verdict 
 
   claim if count < before.grant() { @accounts[core].borrowed == before.borrowed }
 
-  // It stops borrowing as soon as it can run, so it never holds more than one loan unused.
+  // Borrowing never leaves it with more than one loan's worth unused.
   claim if @accounts[core].borrowed > before.borrowed {
     @accounts[core].limit() <= count + @loan_size
   }
