@@ -87,6 +87,15 @@ test "accesses that slipped past the limit come out of the next loans" {
   expect regulator.on_overflow(1, 63) == :run(7)
 }
 
+test "a count far past the limit is covered at once, however small the loans" {
+  reservations = [Reservation { budget: 0 }, Reservation { budget: 1 << 47 }]
+  var regulator = Regulator.new(1 << 47, reservations, loan_size: 1)
+  regulator.start_period([0, 0])
+  expect regulator.on_overflow(0, 1 << 45) == :run(1)
+  expect regulator.on_overflow(0, 1 << 47) == :pause
+  expect regulator.grants() == [1 << 46, 1 << 46]
+}
+
 test "the largest total can be lent to a core with no budget" {
   most = (1 << 48) - 1
   var regulator =
