@@ -7,6 +7,7 @@
 
 pub module
 
+import cost
 import ./forecast
 
 // A number of memory accesses. A processor's performance counters are 48 bits wide.
@@ -101,6 +102,9 @@ pub type Regulator {
   }
 
   claim every pub method { @has_settings_of(old self) }
+
+  // A handler's work is limited by the number of cores, whatever the counts and the loan size.
+  claim every pub method { cost.steps() <= 4 * (@accounts.size + 1) }
 
 pub spec fn Regulator.has_settings_of(self, other: Regulator) -> Bool {
   @total == other.total
