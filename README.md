@@ -83,7 +83,8 @@ These hold for the regulator, after any sequence of calls:
 - A core takes back what's left of its own donation before it borrows, and a loan never puts its limit more than `loan_size` past its count.
 - A core that was paused has its whole budget in the next period. Every core starts a period with at least what it used in the last, up to its budget.
 - If a core made no accesses and wasn't paused, its prediction falls by at least half. All of an unprotected core's predicted leftovers are pooled.
-- The two handlers always finish and never panic, given a core that exists and a count for each core. Those arguments and the ranges of numbers are checked at run time. The compiler also checks that the handlers don't allocate. There's no proved limit on their time: an overflow takes a step for each loan that it needs to cover the count.
+- The two handlers always finish and never panic, given a core that exists and a count for each core. Those arguments and the ranges of numbers are checked at run time. The compiler also checks that the handlers don't allocate.
+- A handler takes at most four steps for each core, and four more, whatever the counts and the loan size. A step is roughly one pass of a loop.
 
 These hold for the simulated machine, with any number of cores, in every period of a regulated run:
 
@@ -110,4 +111,4 @@ The proofs about the machine and the results cover calls that return. The simula
 
 ## Speed
 
-bench/main.stet measured about 4 ns for an overflow, with 4 cores or 4,096. The simulator jumps from event to event, and visits every core at each. It ran an hour of 4 cores in about 1.5 s, and a minute of 64 cores in about 4 s.
+bench/main.stet measured about 5 ns for an overflow, with 4 cores or 4,096. The simulator jumps from event to event, and visits every core at each. It ran an hour of 4 cores in about 1.5 s, and a minute of 64 cores in about 4 s.

@@ -237,17 +237,24 @@ pub fn Regulator.on_overflow(edit self, core: Size, count: Accesses) -> Verdict 
       count >= before.grant() and @accounts[core].limit() <= count + @loan_size
     }
 
+    // Each pass takes back a donation, empties a donor for the search to move past, or is the last.
+    invariant cost.steps()
+      <= Int(@accounts[core].pooled == 0)
+        + 2 * @first_donor
+        + Int(@accounts.get(@first_donor)?.pooled == 0)
+        + Int(@accounts[core].is_paused or count < @accounts[core].limit())
+
     decreases @accounts.sum(account => account.pooled) + Int(not @accounts[core].is_paused)
 
     limit = @accounts[core].limit()
     if count < limit { return :run(limit - count) }
-    @top_up_or_pause(core)
+    @top_up_or_pause(core, wanted: count + 1 - limit)
   }
 
   :pause
 }
 
-fn Regulator.top_up_or_pause(edit self, core: Size) {
+fn Regulator.top_up_or_pause(edit self, core: Size, wanted: Size) {
   require core < @accounts.size
 
   // A core that outran its prediction takes back all that's left of its own donation.
@@ -262,8 +269,10 @@ fn Regulator.top_up_or_pause(edit self, core: Size) {
     return
   }
 
+  // A donor makes all the loans that are wanted at once. The usual case of one needs no division.
+  in_whole_loans = if wanted <= @loan_size { @loan_size } else { wanted.round_up(@loan_size) }
   donor = @accounts[@first_donor]
-  loan = min(donor.pooled, @loan_size)
+  loan = min(donor.pooled, in_whole_loans)
   @accounts[@first_donor] = Account {
     ..donor,
     pooled: donor.pooled - loan,
