@@ -75,6 +75,20 @@ test "a protected core lends nothing however long it's idle" {
   }
 }
 
+test "a paused core with no budget stays paused until it gets a loan" {
+  var regulator = regulator_of([0, 0, 40])
+  expect regulator.on_overflow(0, 0) == :pause and regulator.on_overflow(1, 0) == :pause
+
+  // Core 2 used its whole budget, so it donates nothing.
+  regulator.start_period([0, 0, 40])
+  expect regulator.accounts.map(account => account.is_paused) == [true, true, false]
+
+  // Now it donates enough for one loan.
+  regulator.start_period([0, 0, 0])
+  expect regulator.accounts.map(account => account.is_paused) == [false, true, false]
+  expect regulator.grants() == [20, 0, 20]
+}
+
 test "a protected core may borrow" {
   reservations = [Reservation { budget: 60, is_protected: true }, Reservation { budget: 40 }]
   var regulator = Regulator.new(100, reservations, 20)

@@ -41,6 +41,20 @@ test "protected playback runs just as it does with fixed budgets" {
   expect run(scenario, :sharing, 8ms) == run(scenario, :fixed, 8ms)
 }
 
+test "a render that's granted nothing stays paused, and out of playback's way" {
+  frames = Playback { rate: 4, frame_interval: 1ms, frame_sizes: [3800] }
+  cores: List<Core> = [
+    Core { task: :playback(frames), budget: 40, is_protected: true },
+    Core { task: :render(36), budget: 0 },
+  ]
+  scenario = Scenario { bus_capacity: 10, period: 10us, total: 40, loan_size: 10, cores }
+
+  // The render's counter overflows in the first microsecond.
+  reports = run(scenario, each(:fixed, :sharing), 8ms)
+  expect reports[0].frames == FrameReport { finished: 8, late: 0, worst_delay: 1us, mean_delay: 0s }
+  expect reports[1] == CoreReport { overflows: 1, paused: 8ms - 1us }
+}
+
 test "a run can end partway through a period" {
   cores: List<Core> = [Core { task: :render(10), budget: 25 }, Core { task: :idle, budget: 40 }]
   scenario = Scenario { bus_capacity: 10, period: 10us, total: 65, loan_size: 100, cores }
