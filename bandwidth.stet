@@ -149,6 +149,11 @@ pub fn Regulator.start_period(edit self, counts: [Accesses]) {
   require counts.size == @accounts.size
   claim every account in @accounts { not account.is_paused and account.grant() == account.budget }
 
+  // A paused core stays paused until it has accesses to make.
+  claim every core, account in @accounts {
+    if (old @accounts)[core].is_paused { account.is_paused or account.limit() > 0 }
+  }
+
   // All of the predicted leftovers are pooled.
   claim every account in @accounts {
     account.is_protected or account.pooled == account.budget - account.predicted
