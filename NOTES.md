@@ -16,7 +16,7 @@
 ## Other rules
 - Nothing is donated in the first period, and nothing carries over from one period to the next.
 - Loans go to whoever asks first, and come from the lowest-numbered donor that has anything left.
-- Donations are only made as a period starts, so that's when a paused core gets more.
+- Donations are only made as a period starts, so that's when a paused core gets more. Paused cores with no budget count as having asked first, in order, even before a donor can take anything back.
 - Accesses that slip past a limit come out of that period's loans. If the pool can't cover them, the core is paused and owes nothing later.
 - Cores that overflow in the same microsecond are served in order, so lower-numbered renders borrow a little more.
 - A loan is reported as borrowed and lent even if the period ends before it's used.

@@ -47,7 +47,7 @@ The model is simple. An overloaded bus slows all the running cores by the same f
 
 ## Driving the regulator yourself
 
-Keep a counter for each core. Call `on_overflow` when a core wants to go past its limit, and `start_period` from your timer. The regulator has no lock, so make one call at a time.
+Keep a counter for each core. Call `on_overflow` when a core wants to go past its limit, and `start_period` from your timer. After that, reset each counter, and resume each core whose account isn't paused. The regulator has no lock, so make one call at a time.
 
 ```stet
 import studio/bandwidth { Regulator, Reservation }
@@ -69,6 +69,7 @@ fn main() {
 - **Prediction.** Each period, a core's prediction moves halfway toward an eighth above what it just used. If it outran the prediction or was paused, it gets its whole budget back.
 - **Donation.** A core donates the rest of its budget to the pool, unless it's protected. Protect playback if it can't afford to lose the rest of a period to a wrong prediction.
 - **Overflow.** The core takes back what's left of its own donation. Failing that it borrows up to `loan_size`, and failing that it's paused.
+- **Resuming.** The next period resumes a paused core. If its budget is 0, it gets one of the period's first loans, or else stays paused.
 
 ## What's proved
 
@@ -77,12 +78,13 @@ These hold for the regulator, after any sequence of calls:
 - A protected core lends nothing, and can always use its whole budget.
 - What's borrowed equals what's lent, and no core lends more than its predicted leftovers.
 - The cores' grants add up exactly to the total. A donation counts in its donor's grant until it's borrowed.
-- A core is never told to run past its grant. Once paused, it stays paused until the next period.
+- A core is never told to run past its grant. Once paused, it stays paused until a new period gives it accesses to make.
 - A core is paused only when it has used its grant and the pool is empty.
 - An overflow below the limit changes nothing. No overflow lowers the core's own limit, or changes another core's limit or any prediction.
 - A core takes back what's left of its own donation before it borrows, and a loan never puts its limit more than `loan_size` past its count.
 - A core that was paused has its whole budget in the next period. Every core starts a period with at least what it used in the last, up to its budget.
-- If a core made no accesses and wasn't paused, its prediction falls by at least half. All of an unprotected core's predicted leftovers are pooled.
+- If a core made no accesses and wasn't paused, its prediction falls by at least half. All of an unprotected core's predicted leftovers are donated.
+- No loan carries over. Only a paused core with no budget starts a period with a loan, which is at most `loan_size`.
 - The two handlers always finish and never panic, given a core that exists and a count for each core. Those arguments and the ranges of numbers are checked at run time. The compiler also checks that the handlers don't allocate.
 - A handler takes at most four steps for each core, and four more, whatever the counts and the loan size. A step is roughly one pass of a loop.
 

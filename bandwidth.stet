@@ -39,6 +39,7 @@ pub type Account {
   pub readonly lent: Accesses = 0,    // The part of its donation that other cores have taken.
   pub readonly borrowed: Accesses = 0,
   pub readonly is_paused: Bool = false,
+  was_paused: Bool = false,  // Whether it was paused as the last period ended.
 }
   // A protected core never has its budget lent away, or even offered.
   claim if @is_protected { @lent == 0 and @pooled == 0 }
@@ -76,7 +77,7 @@ pub spec fn Account.is_new_for(self, reservation: Reservation) -> Bool {
 fn Account.next_period(self, count: Accesses) -> Account {
   predicted = forecast.next(@budget, @predicted, count, @is_paused)
   fresh = Account { budget: @budget, is_protected: @is_protected, predicted }
-  Account { ..fresh, pooled: fresh.donation() }
+  Account { ..fresh, pooled: fresh.donation(), was_paused: @is_paused }
 }
 
 pub type Regulator {
@@ -144,25 +145,34 @@ pub fn Regulator.new(total: Accesses, reservations: [Reservation], loan_size: Lo
 pub fn Regulator.pool(self) -> Int { @accounts.sum(account => account.pooled) }
 
 // Ends a period in which each core made `counts[core]` accesses, and starts the next. The caller
-// then resets each counter, sets it to overflow at its account's limit, and resumes every core.
+// then resets each counter, sets it to overflow at its account's limit, and resumes each core
+// whose account isn't paused. A paused core with no budget is only resumed if it can have a loan.
 pub fn Regulator.start_period(edit self, counts: [Accesses]) {
   require counts.size == @accounts.size
-  claim every account in @accounts { not account.is_paused and account.grant() == account.budget }
+
+  // No pause or loan carries over, except that a paused core with no budget still wants a loan.
+  claim every core, account in @accounts {
+    if (old @accounts)[core].is_paused and account.budget == 0 {
+      account.borrowed <= if account.is_paused { 0 } else { @loan_size }
+    } else {
+      not account.is_paused and account.borrowed == 0
+    }
+  }
 
   // A paused core stays paused until it has accesses to make.
   claim every core, account in @accounts {
     if (old @accounts)[core].is_paused { account.is_paused or account.limit() > 0 }
   }
 
-  // All of the predicted leftovers are pooled.
+  // All of the predicted leftovers are donated.
   claim every account in @accounts {
-    account.is_protected or account.pooled == account.budget - account.predicted
+    account.is_protected or account.pooled + account.lent == account.budget - account.predicted
   }
 
   // A wrong prediction can't starve a core for a second period.
   claim every core, account in @accounts {
     if (old @accounts)[core].is_paused {
-      account.predicted == account.budget and account.limit() == account.budget
+      account.predicted == account.budget and account.limit() >= account.budget
     }
   }
 
@@ -182,6 +192,31 @@ pub fn Regulator.start_period(edit self, counts: [Accesses]) {
 
   for core, edit account in @accounts { account = account.next_period(counts[core]) }
   @first_donor = 0
+
+  // A paused core with no budget has already asked for a loan, so it's served first.
+  spec fresh = @accounts
+  for core in 0..@accounts.size {
+    invariant @has_settings_of(old self)
+    invariant every other, account in @accounts {
+      account.predicted == fresh[other].predicted
+        and account.was_paused == fresh[other].was_paused
+        and account.pooled + account.lent == fresh[other].pooled
+    }
+
+    invariant every other, account in @accounts {
+      if other < core and account.was_paused and account.budget == 0 {
+        account.is_paused == (account.borrowed == 0) and account.borrowed <= @loan_size
+      } else {
+        not account.is_paused and account.borrowed == 0
+      }
+    }
+
+    invariant cost.steps() <= @accounts.size + core + @first_donor
+
+    if @accounts[core].was_paused and @accounts[core].budget == 0 {
+      @top_up_or_pause(core, wanted: 1)
+    }
+  }
 }
 
 // Decides whether a core that has made `count` accesses in this period may make another. An

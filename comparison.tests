@@ -98,7 +98,7 @@ test "sharing can cost the renders, if the total is more than the bus can carry"
     Core { task: :idle, budget: 100 },
   ])
   expect "{compare(scenario, 20us)}".ends_with(
-    "made 45 fewer accesses than with fixed budgets (-23.7%)."
+    "made 50 fewer accesses than with fixed budgets (-25.6%)."
   )
 }
 
@@ -115,10 +115,10 @@ test "starved cores show no mean delay and no percentage" {
     policy       core  accesses  borrowed  lent  overflows    paused
     unregulated     0        10         0     0          0  0.000 ms
     unregulated     1     2,000         0     0          0  0.000 ms
-    fixed           0         0         0     0        200  1.800 ms
-    fixed           1         0         0     0        200  1.800 ms
-    sharing         0         0         0     0        200  1.800 ms
-    sharing         1         0         0     0        200  1.800 ms
+    fixed           0         0         0     0          1  1.999 ms
+    fixed           1         0         0     0          1  1.999 ms
+    sharing         0         0         0     0          1  1.999 ms
+    sharing         1         0         0     0          1  1.999 ms
 
     With sharing, the renders made 0 more accesses than with fixed budgets.
     """

@@ -151,8 +151,11 @@ pub spec fn Machine.is_set_up_for(self, scenario: Scenario, policy: Policy) -> B
     }
 }
 
+// No core has made an access yet, so only one that has nothing can be paused.
 pub spec fn Machine.is_between_periods(self) -> Bool {
-  every account in @regulator.accounts { not account.is_paused }
+  every account in @regulator.accounts {
+    if account.is_paused { account.limit() == 0 }
+  }
 }
 
 // Whether the cores have made no more accesses than that many periods granted them.
@@ -204,7 +207,7 @@ spec fn Cpu.kept_rules(self, before: Cpu, account: Account, next: Account) -> Bo
 
   0 <= lent <= account.budget - account.predicted
     and 0 <= made <= grant
-    and (if @is_paused { made == grant and next.limit() == account.budget })
+    and (if @is_paused { made == grant and next.limit() >= account.budget })
     and next.limit() >= min(made, account.budget)
 }
 
@@ -231,7 +234,7 @@ pub fn Machine.run_period(edit self, end: Int) {
 
     cpu.count = 0
     cpu.limit = @regulator.accounts[core].limit()
-    cpu.is_paused = false
+    cpu.is_paused = @regulator.accounts[core].is_paused
   }
 
   spec started = @cpus

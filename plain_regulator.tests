@@ -36,11 +36,18 @@ pub fn PlainRegulator.start_period(edit self, counts: [Int]) {
       min(core.budget, (core.predicted + used * 9 / 8) / 2)
     }
 
-    core.is_paused = false
     core.tokens = core.budget
     while not core.is_protected and core.tokens > core.predicted {
       core.tokens -= 1
       @pool.push(number)
+    }
+  }
+
+  // Each paused core is still waiting to make an access, so it asks again.
+  for number in 0..@cores.size {
+    if @cores[number].is_paused {
+      @cores[number].is_paused = false
+      _ = @allows(number, count: 0)
     }
   }
 }
