@@ -77,7 +77,8 @@ These hold for the regulator, after any sequence of calls:
 
 - A protected core lends nothing, and can always use its whole budget.
 - What's borrowed equals what's lent, and no core lends more than its predicted leftovers.
-- The cores' grants add up exactly to the total. A donation counts in its donor's grant until it's borrowed.
+- The cores' grants add up exactly to the total. A donation counts in its donor's grant until it's borrowed. The cores' limits and `pool()` add up to the total too.
+- Nothing is donated in the first period, and a core's `donation()` covers all that it has lent or still has in the pool.
 - A core is never told to run past its grant. Once paused, it stays paused until a new period gives it accesses to make.
 - A core is paused only when it has used its grant and the pool is empty.
 - An overflow below the limit changes nothing. No overflow lowers the core's own limit, or changes another core's limit or any prediction.

@@ -49,6 +49,9 @@ pub type Account {
 
 // What the core put in the pool as this period began.
 pub fn Account.donation(self) -> Int {
+  claim result >= @lent + @pooled
+  claim if @is_protected or @predicted == @budget { result == 0 }
+
   if @is_protected { 0 } else { @budget - @predicted }
 }
 
@@ -70,6 +73,7 @@ pub fn Account.limit(self) -> Int {
 pub spec fn Account.is_new_for(self, reservation: Reservation) -> Bool {
   @budget == reservation.budget
     and @is_protected == reservation.is_protected
+    and @predicted == @budget
     and @limit() == @budget
     and not @is_paused
 }
@@ -142,7 +146,12 @@ pub fn Regulator.new(total: Accesses, reservations: [Reservation], loan_size: Lo
 }
 
 // The donations that haven't been borrowed or taken back.
-pub fn Regulator.pool(self) -> Int { @accounts.sum(account => account.pooled) }
+pub fn Regulator.pool(self) -> Int {
+  // The pool is all of the total that no core has been told it can use.
+  claim result + @accounts.sum(account => account.limit()) == @total
+
+  @accounts.sum(account => account.pooled)
+}
 
 // Ends a period in which each core made `counts[core]` accesses, and starts the next. The caller
 // then resets each counter, sets it to overflow at its account's limit, and resumes each core
