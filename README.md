@@ -82,9 +82,9 @@ These hold for the regulator, after any sequence of calls:
 - A core is never told to run past its grant. Once paused, it stays paused until a new period gives it accesses to make.
 - A core is paused only when it has used its grant and the pool is empty.
 - An overflow below the limit changes nothing. No overflow lowers the core's own limit, or changes another core's limit or any prediction.
-- A core takes back what's left of its own donation before it borrows, and a loan never puts its limit more than `loan_size` past its count.
+- A core takes back what's left of its own donation before it borrows, and a loan never puts its limit more than `loan_size` past its count. A loan is only smaller than `loan_size` if it's the last of a donation.
 - A core that was paused has its whole budget in the next period. Every core starts a period with at least what it used in the last, up to its budget.
-- If a core made no accesses and wasn't paused, its prediction falls by at least half. All of an unprotected core's predicted leftovers are donated.
+- If a core made no accesses and wasn't paused, its prediction falls by at least half. If it made up to half as many as predicted, it falls by at least a fifth. All of an unprotected core's predicted leftovers are donated.
 - No loan carries over. Only a paused core with no budget starts a period with a loan, which is at most `loan_size`.
 - The two handlers always finish and never panic, given a core that exists and a count for each core. Those arguments and the ranges of numbers are checked at run time. The compiler also checks that the handlers don't allocate.
 - A handler takes at most four steps for each core, and four more, whatever the counts and the loan size. A step is roughly one pass of a loop.

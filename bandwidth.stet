@@ -195,6 +195,13 @@ pub fn Regulator.start_period(edit self, counts: [Accesses]) {
     }
   }
 
+  // Nor can it by making a few accesses. If it used at most half, its prediction falls by a fifth.
+  claim every core, before in old @accounts {
+    if counts[core] <= before.predicted / 2 and not before.is_paused {
+      @accounts[core].predicted <= before.predicted * 4 / 5
+    }
+  }
+
   claim never panics
   claim never allocates
   claim terminates
@@ -266,6 +273,9 @@ pub fn Regulator.on_overflow(edit self, core: Size, count: Accesses) -> Verdict 
     @accounts[core].limit() <= count + @loan_size
   }
 
+  // Short loans can't cause a storm of interrupts, since each one empties a donor.
+  claim @got_full_loan(core, old self)
+
   claim never panics
   claim never allocates
   claim terminates
@@ -286,6 +296,10 @@ pub fn Regulator.on_overflow(edit self, core: Size, count: Accesses) -> Verdict 
       count >= before.grant() and @accounts[core].limit() <= count + @loan_size
     }
 
+    invariant @got_full_loan(core, old self)
+    invariant every other, account in @accounts { account.pooled <= (old @accounts)[other].pooled }
+    invariant every other, account in @accounts { account.lent >= (old @accounts)[other].lent }
+
     // Each pass takes back a donation, empties a donor for the search to move past, or is the last.
     invariant cost.steps()
       <= Int(@accounts[core].pooled == 0)
@@ -294,6 +308,9 @@ pub fn Regulator.on_overflow(edit self, core: Size, count: Accesses) -> Verdict 
         + Int(@accounts[core].is_paused or count < @accounts[core].limit())
 
     decreases @accounts.sum(account => account.pooled) + Int(not @accounts[core].is_paused)
+
+    // This is why a verdict's number fits in a counter.
+    prove @accounts[core].grant() <= @total
 
     limit = @accounts[core].limit()
     if count < limit { return :run(limit - count) }
@@ -337,6 +354,16 @@ pub spec fn Regulator.only_affected(self, core: Size, before: Regulator) -> Bool
     other == core
       or (account.limit() == before.accounts[other].limit()
         and account.is_paused == before.accounts[other].is_paused)
+  }
+}
+
+// Whether anything that the core has borrowed since `before` is a whole loan, or a donor's last.
+pub spec fn Regulator.got_full_loan(self, core: Size, before: Regulator) -> Bool {
+  require core < @accounts.size and @accounts.size == before.accounts.size
+
+  loan = @accounts[core].borrowed - before.accounts[core].borrowed
+  loan == 0 or loan >= @loan_size or any donor, account in @accounts {
+    account.lent > before.accounts[donor].lent and account.pooled == 0
   }
 }
 
