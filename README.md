@@ -45,6 +45,8 @@ That prints playback's delays, each core's accesses, loans, overflows and pauses
 
 The model is simple. An overloaded bus slows all the running cores by the same factor, interrupts take no time, and there are no caches.
 
+Time passes in whole microseconds, and a core keeps its share of the bus for all of the one in which it's paused or finishes a frame. So each pause can cost playback up to a microsecond that real hardware wouldn't. That's 0.1% of a 1 ms period, but 10% of a 10 µs one, which is enough to make frames late.
+
 ## Driving the regulator yourself
 
 Keep a counter for each core. Call `on_overflow` when a core wants to go past its limit, and `start_period` from your timer. After that, reset each counter, and resume each core whose account isn't paused. The regulator has no lock, so make one call at a time.
@@ -86,7 +88,7 @@ These hold for the regulator, after any sequence of calls:
 - A core that was paused has its whole budget in the next period. Every core starts a period with at least what it used in the last, up to its budget.
 - If a core made no accesses and wasn't paused, its prediction falls by at least half. If it made up to half as many as predicted, it falls by at least a fifth. All of an unprotected core's predicted leftovers are donated.
 - No loan carries over. Only a paused core with no budget starts a period with a loan, which is at most `loan_size`.
-- The two handlers always finish and never panic, given a core that exists and a count for each core. Those arguments and the ranges of numbers are checked at run time. The compiler also checks that the handlers don't allocate.
+- The two handlers always finish and never panic, given a core that exists and a count for each core. Those arguments and the ranges of numbers are checked at run time. The compiler also checks that the handlers don't allocate, though not again in an importer's program, or for JavaScript.
 - A handler takes at most four steps for each core, and four more, whatever the counts and the loan size. A step is roughly one pass of a loop.
 
 These hold for the simulated machine, with any number of cores, in every period of a regulated run:
@@ -107,11 +109,11 @@ The proofs about the machine and the results cover calls that return. The simula
 
 ## What's only tested
 
-- The prediction's exact formula, and the exact size and order of loans, are compared with a regulator that hands out single tokens.
+- The prediction's exact formula, and the order of loans and how they're split among donors, are compared with a regulator that hands out single tokens.
 - The bus's shares, the timing of events, playback's delays and the exact numbers in each report, loans included, are compared with a simulation that visits every access, on up to 70 cores. A run of 300 cores is compared with answers worked out by hand.
 - Runs with numbers of every allowed size don't panic, carry more than the bus can, or report a negative delay. An unregulated run has no pauses or loans.
 - `render_gain`, its percentage and the printed tables are compared with answers worked out by hand.
 
 ## Speed
 
-bench/main.stet measured about 5 ns for an overflow, with 4 cores or 4,096. The simulator jumps from event to event, and visits every core at each. It ran an hour of 4 cores in about 1.5 s, and a minute of 64 cores in about 4 s.
+bench/main.stet measured about 5 ns for an overflow, with 4 cores or 4,096. The simulator jumps from event to event, and visits every core at each. It ran an hour of 4 cores in about 1.5 s, and a minute of 64 cores in about 4 s. It simulates every overflow, so tiny loans are slow: a second of 4 cores with a `loan_size` of 1 took about 0.5 s.
