@@ -84,12 +84,12 @@ These hold for the regulator, after any sequence of calls:
 - A core is never told to run past its grant. Once paused, it stays paused until a new period gives it accesses to make.
 - A core is paused only when it has used its grant and the pool is empty.
 - An overflow below the limit changes nothing. No overflow lowers the core's own limit, or changes another core's limit or any prediction.
-- A core takes back what's left of its own donation before it borrows, and a loan never puts its limit more than `loan_size` past its count. A loan is only smaller than `loan_size` if it's the last of a donation.
+- A core takes back what's left of its own donation before it borrows, and a loan never puts its limit more than `loan_size` past its count. An overflow that borrows gets at least `loan_size`, unless it takes the last of a donation.
 - A core that was paused has its whole budget in the next period. Every core starts a period with at least what it used in the last, up to its budget.
 - If a core made no accesses and wasn't paused, its prediction falls by at least half. If it made up to half as many as predicted, it falls by at least a fifth. All of an unprotected core's predicted leftovers are donated.
 - No loan carries over. Only a paused core with no budget starts a period with a loan, which is at most `loan_size`.
 - The two handlers always finish and never panic, given a core that exists and a count for each core. Those arguments and the ranges of numbers are checked at run time. The compiler also checks that the handlers don't allocate, though not again in an importer's program, or for JavaScript.
-- A handler takes at most four steps for each core, and four more, whatever the counts and the loan size. A step is roughly one pass of a loop.
+- An overflow goes to the pool at most once for each core, and once more, whatever the count and the loan size. There's no other proved limit on the handlers' time.
 
 These hold for the simulated machine, with any number of cores, in every period of a regulated run:
 
@@ -109,7 +109,7 @@ The proofs about the machine and the results cover calls that return. The simula
 
 ## What's only tested
 
-- The prediction's exact formula, and the order of loans and how they're split among donors, are compared with a regulator that hands out single tokens.
+- The prediction's exact formula, and the exact size and order of loans, are compared with a regulator that hands out single tokens.
 - The bus's shares, the timing of events, playback's delays and the exact numbers in each report, loans included, are compared with a simulation that visits every access, on up to 70 cores. A run of 300 cores is compared with answers worked out by hand.
 - Runs with numbers of every allowed size don't panic, carry more than the bus can, or report a negative delay. An unregulated run has no pauses or loans.
 - `render_gain`, its percentage and the printed tables are compared with answers worked out by hand.

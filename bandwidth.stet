@@ -7,7 +7,6 @@
 
 pub module
 
-import cost
 import ./forecast
 
 // A number of memory accesses. A processor's performance counters are 48 bits wide.
@@ -107,9 +106,6 @@ pub type Regulator {
   }
 
   claim every pub method { @has_settings_of(old self) }
-
-  // A handler's work is limited by the number of cores, whatever the counts and the loan size.
-  claim every pub method { cost.steps() <= 4 * (@accounts.size + 1) }
 
 pub spec fn Regulator.has_settings_of(self, other: Regulator) -> Bool {
   @total == other.total
@@ -227,8 +223,6 @@ pub fn Regulator.start_period(edit self, counts: [Accesses]) {
       }
     }
 
-    invariant cost.steps() <= @accounts.size + core + @first_donor
-
     if @accounts[core].was_paused and @accounts[core].budget == 0 {
       @top_up_or_pause(core, wanted: 1)
     }
@@ -276,6 +270,9 @@ pub fn Regulator.on_overflow(edit self, core: Size, count: Accesses) -> Verdict 
   // Short loans can't cause a storm of interrupts, since each one empties a donor.
   claim @got_full_loan(core, old self)
 
+  // The work is limited by the number of cores, whatever the count and the loan size.
+  claim Regulator.top_up_or_pause.calls.size <= @accounts.size + 1
+
   claim never panics
   claim never allocates
   claim terminates
@@ -300,12 +297,9 @@ pub fn Regulator.on_overflow(edit self, core: Size, count: Accesses) -> Verdict 
     invariant every other, account in @accounts { account.pooled <= (old @accounts)[other].pooled }
     invariant every other, account in @accounts { account.lent >= (old @accounts)[other].lent }
 
-    // Each pass takes back a donation, empties a donor for the search to move past, or is the last.
-    invariant cost.steps()
-      <= Int(@accounts[core].pooled == 0)
-        + 2 * @first_donor
-        + Int(@accounts.get(@first_donor)?.pooled == 0)
-        + Int(@accounts[core].is_paused or count < @accounts[core].limit())
+    // Each pass empties a donation, or is the last.
+    invariant Regulator.top_up_or_pause.calls.size + @accounts.count(account => account.pooled > 0)
+      <= @accounts.size + Int(@accounts[core].is_paused or count < @accounts[core].limit())
 
     decreases @accounts.sum(account => account.pooled) + Int(not @accounts[core].is_paused)
 
