@@ -83,6 +83,14 @@ fn Account.next_period(self, count: Accesses) -> Account {
   Account { ..fresh, pooled: fresh.donation(), was_paused: @is_paused }
 }
 
+// Lends what's left of the core's donation, up to `most`, and returns how much that was.
+fn Account.lend(edit self, most: Size) -> Accesses {
+  part = min(@pooled, most)
+  @pooled -= part
+  @lent += part
+  part
+}
+
 pub type Regulator {
   pub readonly total: Accesses,
   pub readonly loan_size: LoanSize,
@@ -118,8 +126,8 @@ pub spec fn Regulator.has_settings_of(self, other: Regulator) -> Bool {
 }
 
 // Starts the first period, in which nothing is donated. Cores are numbered by their positions in
-// `reservations`. A core borrows up to `loan_size` accesses at a time, so a larger one means fewer
-// interrupts, and a smaller one shares the pool more evenly.
+// `reservations`. A core borrows `loan_size` accesses at a time, so a larger one means fewer
+// interrupts, and a smaller one spreads a period's pool over more cores.
 pub fn Regulator.new(total: Accesses, reservations: [Reservation], loan_size: LoanSize) -> Regulator
     fails WrongTotal {
   claim fails == (reservations.sum(each => each.budget) != total)
@@ -224,7 +232,7 @@ pub fn Regulator.start_period(edit self, counts: [Accesses]) {
     }
 
     if @accounts[core].was_paused and @accounts[core].budget == 0 {
-      @top_up_or_pause(core, wanted: 1)
+      @borrow_or_pause(core, wanted: 1)
     }
   }
 }
@@ -267,79 +275,47 @@ pub fn Regulator.on_overflow(edit self, core: Size, count: Accesses) -> Verdict 
     @accounts[core].limit() <= count + @loan_size
   }
 
-  // Short loans can't cause a storm of interrupts, since each one empties a donor.
-  claim @got_full_loan(core, old self)
+  // Short loans can't cause a storm of interrupts, since one empties the pool.
+  claim @got_whole_loans(core, old self)
 
   // The work is limited by the number of cores, whatever the count and the loan size.
-  claim Regulator.top_up_or_pause.calls.size <= @accounts.size + 1
+  claim Account.lend.calls.size <= @accounts.size
 
   claim never panics
   claim never allocates
   claim terminates
 
-  // A second top-up is only needed if a slow interrupt let the core run past its limit.
-  while not @accounts[core].is_paused {
-    invariant @has_settings_of(old self) and @only_affected(core, old self)
-    invariant @has_predictions_of(old self)
-    invariant if (old @accounts)[core].is_paused {
-      identical(self, old self)
-    } else if @accounts[core].is_paused {
-      count >= @accounts[core].grant()
-    }
-
-    invariant identical(self, old self) or (count >= before.limit() and @accounts[core].pooled == 0)
-    invariant @accounts[core].lent == before.lent and @accounts[core].borrowed >= before.borrowed
-    invariant if @accounts[core].borrowed > before.borrowed {
-      count >= before.grant() and @accounts[core].limit() <= count + @loan_size
-    }
-
-    invariant @got_full_loan(core, old self)
-    invariant every other, account in @accounts { account.pooled <= (old @accounts)[other].pooled }
-    invariant every other, account in @accounts { account.lent >= (old @accounts)[other].lent }
-
-    // Each pass empties a donation, or is the last.
-    invariant Regulator.top_up_or_pause.calls.size + @accounts.count(account => account.pooled > 0)
-      <= @accounts.size + Int(@accounts[core].is_paused or count < @accounts[core].limit())
-
-    decreases @accounts.sum(account => account.pooled) + Int(not @accounts[core].is_paused)
-
-    // This is why a verdict's number fits in a counter.
-    prove @accounts[core].grant() <= @total
-
-    limit = @accounts[core].limit()
-    if count < limit { return :run(limit - count) }
-    @top_up_or_pause(core, wanted: count + 1 - limit)
-  }
-
-  :pause
-}
-
-fn Regulator.top_up_or_pause(edit self, core: Size, wanted: Size) {
-  require core < @accounts.size
+  if @accounts[core].is_paused { return :pause }
 
   // A core that outran its prediction takes back all that's left of its own donation.
-  if @accounts[core].pooled > 0 {
-    @accounts[core].pooled = 0
-    return
-  }
+  if count >= @accounts[core].limit() { @accounts[core].pooled = 0 }
 
-  while @first_donor < @accounts.size and @accounts[@first_donor].pooled == 0 { @first_donor += 1 }
-  if @first_donor == @accounts.size {
-    @accounts[core].is_paused = true
-    return
-  }
+  wanted = count + 1 - @accounts[core].limit()
+  if wanted > 0 { @borrow_or_pause(core, wanted) }
 
-  // A donor makes all the loans that are wanted at once. The usual case of one needs no division.
+  // This is why a verdict's number fits in a counter.
+  prove @accounts[core].grant() <= @total
+
+  if @accounts[core].is_paused { :pause } else { :run(@accounts[core].limit() - count) }
+}
+
+// Gives a core the fewest loans that cover `wanted`. If the pool has less than that, the core gets
+// all of it and is paused.
+fn Regulator.borrow_or_pause(edit self, core: Size, wanted: Size) {
+  require core < @accounts.size
+
+  // More than one loan is only wanted if a slow interrupt let the core run past its limit. The
+  // usual case needs no division.
   in_whole_loans = if wanted <= @loan_size { @loan_size } else { wanted.round_up(@loan_size) }
-  donor = @accounts[@first_donor]
-  loan = min(donor.pooled, in_whole_loans)
-  @accounts[@first_donor] = Account {
-    ..donor,
-    pooled: donor.pooled - loan,
-    lent: donor.lent + loan,
+
+  var drawn = 0
+  while drawn < in_whole_loans and @first_donor < @accounts.size {
+    drawn += @accounts[@first_donor].lend(most: in_whole_loans - drawn)
+    if @accounts[@first_donor].pooled == 0 { @first_donor += 1 }
   }
 
-  @accounts[core].borrowed += loan
+  @accounts[core].borrowed += drawn
+  if drawn < wanted { @accounts[core].is_paused = true }
 }
 
 // Whether every other core has the limit that it had before, and is as paused as it was.
@@ -351,14 +327,12 @@ pub spec fn Regulator.only_affected(self, core: Size, before: Regulator) -> Bool
   }
 }
 
-// Whether anything that the core has borrowed since `before` is a whole loan, or a donor's last.
-pub spec fn Regulator.got_full_loan(self, core: Size, before: Regulator) -> Bool {
+// Whether what the core has borrowed since `before` is whole loans, or else all of the pool.
+pub spec fn Regulator.got_whole_loans(self, core: Size, before: Regulator) -> Bool {
   require core < @accounts.size and @accounts.size == before.accounts.size
 
-  loan = @accounts[core].borrowed - before.accounts[core].borrowed
-  loan == 0 or loan >= @loan_size or any donor, account in @accounts {
-    account.lent > before.accounts[donor].lent and account.pooled == 0
-  }
+  (@accounts[core].borrowed - before.accounts[core].borrowed) % @loan_size == 0
+    or every account in @accounts { account.pooled == 0 }
 }
 
 pub spec fn Regulator.has_predictions_of(self, other: Regulator) -> Bool {

@@ -1,7 +1,7 @@
 import ./plain_regulator { PlainRegulator }
 
-fn regulator_of(budgets: [Accesses]) -> Regulator {
-  Regulator.new(budgets.sum(), budgets.map(budget => Reservation { budget }), loan_size: 20)
+fn regulator_of(budgets: [Accesses], loan_size: LoanSize = 20) -> Regulator {
+  Regulator.new(budgets.sum(), budgets.map(budget => Reservation { budget }), loan_size)
 }
 
 test "budgets have to add up to the total" {
@@ -99,6 +99,37 @@ test "a protected core may borrow" {
 test "accesses that slipped past the limit come out of the next loans" {
   var regulator = with_idle_donor()
   expect regulator.on_overflow(1, 63) == :run(7)
+}
+
+// Cores 0 and 1 were idle, so they have donated 3 and 20.
+fn with_two_donors() -> Regulator {
+  var regulator = regulator_of([6, 40, 0], loan_size: 10)
+  regulator.start_period([0, 0, 0])
+  regulator
+}
+
+fn Regulator.lent(self) -> List<Accesses> { @accounts.map(account => account.lent) }
+
+test "a loan is drawn from as many donors as it takes, lowest number first" {
+  var regulator = with_two_donors()
+  expect regulator.accounts.map(account => account.donation()) == [3, 20, 0]
+  expect regulator.on_overflow(2, 0) == :run(10)
+  expect regulator.lent() == [3, 7, 0]
+  expect regulator.on_overflow(2, 10) == :run(10)
+  expect regulator.on_overflow(2, 20) == :run(3)
+  expect regulator.on_overflow(2, 23) == :pause
+}
+
+test "a core past its limit gets the fewest whole loans that let it run" {
+  var regulator = with_two_donors()
+  expect regulator.on_overflow(2, 14) == :run(6)
+  expect regulator.accounts[2].borrowed == 20 and regulator.lent() == [3, 17, 0]
+}
+
+test "a donor past its limit takes back its own donation, and then borrows a whole loan" {
+  var regulator = with_two_donors()
+  expect regulator.on_overflow(0, 7) == :run(9)
+  expect regulator.accounts[0].borrowed == 10 and regulator.lent() == [0, 10, 0]
 }
 
 test "a count far past the limit is covered at once, however small the loans" {

@@ -1,11 +1,11 @@
 import ./simulation { Core, Playback }
 
-fn scenario_of(cores: [Core]) -> Scenario {
+fn scenario_of(cores: [Core], loan_size: Int = 100) -> Scenario {
   Scenario {
     bus_capacity: 10,
     period: 10us,
     total: cores.sum(core => core.budget),
-    loan_size: 100,
+    loan_size,
     cores,
   }
 }
@@ -24,22 +24,23 @@ test "the gain counts the renders and not playback" {
 }
 
 // The bus has room for them all. In the second period the idle cores donate half of their budgets,
-// and each render borrows from one of them. Playback needs 8 accesses a period, and falls behind.
+// and the renders borrow 10 and the other 6. Playback needs 8 accesses a period, and falls behind.
 fn two_renders_and_two_donors() -> Scenario {
   frames = Playback { rate: 2, frame_interval: 5us, frame_sizes: [4] }
-  scenario_of([
+  cores: List<Core> = [
     Core { task: :render(2), budget: 4 },
     Core { task: :idle, budget: 12 },
     Core { task: :render(3), budget: 9, is_protected: true },
     Core { task: :playback(frames), budget: 6 },
     Core { task: :idle, budget: 20 },
-  ])
+  ]
+  scenario_of(cores, loan_size: 10)
 }
 
 test "the gain counts every render, protected or not" {
   results = compare(two_renders_and_two_donors(), 20us)
-  expect Policy.all.map(policy => results.render_accesses(policy)) == [40 + 60, 8 + 18, 14 + 28]
-  expect results.render_gain() == 6 + 10
+  expect Policy.all.map(policy => results.render_accesses(policy)) == [40 + 60, 8 + 18, 18 + 24]
+  expect results.render_gain() == 10 + 6
 }
 
 test "each number is printed in its own row and column" {
@@ -60,9 +61,9 @@ test "each number is printed in its own row and column" {
     fixed           2        18         0     0          2  0.012 ms
     fixed           3        12         0     0          2  0.007 ms
     fixed           4         0         0     0          0  0.000 ms
-    sharing         0        14         6     0          3  0.011 ms
+    sharing         0        18        10     0          3  0.009 ms
     sharing         1         0         0     6          0  0.000 ms
-    sharing         2        28        10     0          3  0.009 ms
+    sharing         2        24         6     0          3  0.010 ms
     sharing         3        12         0     0          2  0.007 ms
     sharing         4         0         0    10          0  0.000 ms
 

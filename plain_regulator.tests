@@ -58,10 +58,9 @@ pub fn PlainRegulator.allows(edit self, number: Int, count: Int) -> Bool {
     if @pool.has(number) {
       @cores[number].tokens += @pool.count(donor => donor == number)
       @pool.retain(donor => donor != number)
-    } else if @pool.first() is some(donor) {
-      for _ in 0..@loan_size {
-        if @pool.first() != donor { break }
-        _ = @pool.remove(0)
+    } else if not @pool.is_empty() {
+      for _ in 0..min(@loan_size, @pool.size) {
+        donor = @pool.remove(0)
         @cores[number].tokens += 1
         @cores[number].borrowed += 1
         @cores[donor].lent += 1
