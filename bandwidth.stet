@@ -8,6 +8,7 @@
 pub module
 
 import ./forecast
+import ./line
 
 // A number of memory accesses. A processor's performance counters are 48 bits wide.
 pub type Accesses = Int where 0 <= it < 1 << 48
@@ -96,6 +97,11 @@ pub type Regulator {
   pub readonly loan_size: LoanSize,
   pub readonly accounts: List<Account>,
 
+  // The cores' numbers, in the order in which to serve those that ask at the same moment. Those
+  // that borrowed least in the last period come first.
+  pub readonly line: List<Size>,
+  spare_line: List<Size>,  // This is kept so that reordering the line allocates nothing.
+
   // No core before this one has anything in the pool, so a period's loans share one search.
   first_donor: Size = 0,
 }
@@ -146,7 +152,8 @@ pub fn Regulator.new(total: Accesses, reservations: [Reservation], loan_size: Lo
   }
 
   if budgeted != total { fail WrongTotal { total, budgeted } }
-  Regulator { total, loan_size, accounts }
+  by_number = List.filled_by(accounts.size, core => Size(core))
+  Regulator { total, loan_size, accounts, line: by_number, spare_line: by_number }
 }
 
 // The donations that haven't been borrowed or taken back.
@@ -210,12 +217,13 @@ pub fn Regulator.start_period(edit self, counts: [Accesses]) {
   claim never allocates
   claim terminates
 
+  line.reorder(edit @line, edit @spare_line, @accounts)
   for core, edit account in @accounts { account = account.next_period(counts[core]) }
   @first_donor = 0
 
   // A paused core with no budget has already asked for a loan, so it's served first.
   spec fresh = @accounts
-  for core in 0..@accounts.size {
+  for place in 0..@line.size {
     invariant @has_settings_of(old self)
     invariant every other, account in @accounts {
       account.predicted == fresh[other].predicted
@@ -224,13 +232,14 @@ pub fn Regulator.start_period(edit self, counts: [Accesses]) {
     }
 
     invariant every other, account in @accounts {
-      if other < core and account.was_paused and account.budget == 0 {
+      if @line[..place].has(other) and account.was_paused and account.budget == 0 {
         account.is_paused == (account.borrowed == 0) and account.borrowed <= @loan_size
       } else {
         not account.is_paused and account.borrowed == 0
       }
     }
 
+    core = @line[place]
     if @accounts[core].was_paused and @accounts[core].budget == 0 {
       @borrow_or_pause(core, wanted: 1)
     }
@@ -238,7 +247,8 @@ pub fn Regulator.start_period(edit self, counts: [Accesses]) {
 }
 
 // Decides whether a core that has made `count` accesses in this period may make another. An
-// interrupt can arrive after its period has ended, so one below the limit changes nothing.
+// interrupt can arrive after its period has ended, so one below the limit changes nothing. Calls
+// are answered as they come, so make those for simultaneous interrupts in the order of `line`.
 pub fn Regulator.on_overflow(edit self, core: Size, count: Accesses) -> Verdict {
   require core < @accounts.size
 

@@ -1,3 +1,4 @@
+import random
 import ./plain_regulator { PlainRegulator }
 
 fn regulator_of(budgets: [Accesses], loan_size: LoanSize = 20) -> Regulator {
@@ -150,6 +151,74 @@ test "the largest total can be lent to a core with no budget" {
   expect regulator.on_overflow(0, most) == :pause
 }
 
+fn Regulator.limits(self) -> List<Accesses> { @accounts.map(account => Accesses(account.limit())) }
+
+// The core uses all that it gets, until it's paused.
+fn Regulator.run_until_paused(edit self, core: Size) {
+  while @on_overflow(core, @accounts[core].limit()) is :run(_) {}
+}
+
+test "paused cores with no budget take turns at the period's first loans" {
+  var regulator = regulator_of([20, 0, 0, 0], loan_size: 10)
+  expect regulator.line == [0, 1, 2, 3]
+
+  periods: List<([Size; 4], [Accesses; 3])> = [
+    ([0, 1, 2, 3], [10, 0, 0]),
+    ([0, 2, 3, 1], [0, 10, 5]),
+    ([0, 1, 3, 2], [10, 0, 8]),
+    ([0, 2, 3, 1], [0, 10, 9]),
+  ]
+  for (expected_line, limits) in periods {
+    for core in 1..4 { regulator.run_until_paused(core) }
+    regulator.start_period([0] + regulator.limits()[1..])
+
+    expect regulator.line == expected_line and regulator.limits()[1..] == limits
+    for core in 1..4 {
+      expect regulator.accounts[core].is_paused == (limits[core - 1] == 0)
+    }
+  }
+}
+
+test "ties keep their order in the line, and the last in line is served when it asks" {
+  var regulator = regulator_of([40, 10, 10], loan_size: 10)
+  regulator.start_period([0, 10, 10])
+  expect regulator.on_overflow(1, 10) == :run(10)
+  expect regulator.line == [0, 1, 2]
+
+  regulator.start_period([0, 20, 10])
+  expect regulator.line == [0, 2, 1]
+
+  regulator.start_period([0, 10, 10])
+  expect regulator.line == [0, 2, 1]
+  expect regulator.on_overflow(1, 10) == :run(10)
+}
+
+test "taking back a donation doesn't cost a core its place in the line" {
+  var regulator = with_idle_donor()
+  expect regulator.on_overflow(0, 30) == :run(30)
+  regulator.start_period([60, 40])
+  expect regulator.line == [0, 1]
+}
+
+test "a line of any length is reordered as a stable sort would" {
+  cores = each(1, 2, 3, 7, 64, 1000, 100_000)
+  most_borrowed = each(1, 3, 1000)
+  var regulator = regulator_of([1 << 40] + List.filled(cores - 1, Accesses(0)), loan_size: 1)
+  var rng = random.new(cores), idle = List.filled(cores, Accesses(0))
+  regulator.start_period(idle)
+
+  for _ in 0..3 {
+    for core in 1..cores {
+      amount = rng.between(0, most_borrowed)
+      if amount > 0 { expect regulator.on_overflow(core, amount - 1) == :run(1) }
+    }
+
+    expected = regulator.line.sorted_by(core => regulator.accounts[core].borrowed)
+    regulator.start_period(idle)
+    expect regulator.line == expected
+  }
+}
+
 type Few = Int where 0 <= it <= 40
 type CoreNumber = Int where 0 <= it < 4
 
@@ -176,6 +245,7 @@ test "it agrees with a regulator that hands out tokens" (
     }
 
     expect regulator.grants().sum() == total and regulator.pool() == plain.pool.size
+    expect regulator.line.map(core => Int(core)) == plain.line
     for core, account in regulator.accounts {
       expect account.limit() == plain.cores[core].tokens
       expect account.is_paused == plain.cores[core].is_paused

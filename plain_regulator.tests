@@ -11,12 +11,20 @@ pub data PlainCore {
   // These count the tokens that have changed hands in all periods so far.
   borrowed: Int = 0,
   lent: Int = 0,
+
+  borrowed_this_period: Int = 0,
 }
 
 // The pool has an item for each token in it, which is the core that donated it.
-pub data PlainRegulator { loan_size: Int, cores: List<PlainCore> = [], pool: List<Int> = [] }
+pub data PlainRegulator {
+  loan_size: Int,
+  cores: List<PlainCore> = [],
+  line: List<Int> = [],
+  pool: List<Int> = [],
+}
 
 pub fn PlainRegulator.add_core(edit self, budget: Int, is_protected: Bool) {
+  @line.push(@cores.size)
   @cores.push(PlainCore {
     budget,
     is_protected,
@@ -27,8 +35,10 @@ pub fn PlainRegulator.add_core(edit self, budget: Int, is_protected: Bool) {
 }
 
 pub fn PlainRegulator.start_period(edit self, counts: [Int]) {
+  @line = @line.sorted_by(number => @cores[number].borrowed_this_period)
   @pool.clear()
   for number, edit core in @cores {
+    core.borrowed_this_period = 0
     used = counts[number]
     core.predicted = if core.is_paused or used > core.predicted {
       core.budget
@@ -44,7 +54,7 @@ pub fn PlainRegulator.start_period(edit self, counts: [Int]) {
   }
 
   // Each paused core is still waiting to make an access, so it asks again.
-  for number in 0..@cores.size {
+  for number in copy @line {
     if @cores[number].is_paused {
       @cores[number].is_paused = false
       _ = @allows(number, count: 0)
@@ -63,6 +73,7 @@ pub fn PlainRegulator.allows(edit self, number: Int, count: Int) -> Bool {
         donor = @pool.remove(0)
         @cores[number].tokens += 1
         @cores[number].borrowed += 1
+        @cores[number].borrowed_this_period += 1
         @cores[donor].lent += 1
       }
     } else {
