@@ -1,8 +1,9 @@
 // The simulated hardware: cores, their counters, and the interrupts that call the regulator.
 //
 // Time passes in microseconds. The bus is shared out as each begins, and the cores then make their
-// accesses in order. The shares only change when a counter overflows, a period ends, or a frame
-// arrives or finishes, so the machine jumps straight from one such event to the next.
+// accesses in the order of the regulator's line. The shares only change when a counter overflows, a
+// period ends, or a frame arrives or finishes, so the machine jumps straight from one such event to
+// the next.
 import ./bandwidth { Accesses, Account, Regulator, Reservation }
 import ./bus { Rate, Speed, fractions_per_access }
 import ./playback { Player }
@@ -320,7 +321,7 @@ fn Machine.run_to_next_event(edit self, end: Int) {
   }
 
   @now += jump
-  for core, edit cpu in @cpus {
+  for place in 0..@cpus.size {
     invariant @regulator.has_settings_of(old @regulator)
     invariant @regulator.has_predictions_of(old @regulator)
     invariant every other, each in @cpus { each.has_counted_since((old @cpus)[other]) }
@@ -332,7 +333,8 @@ fn Machine.run_to_next_event(edit self, end: Int) {
       }
     }
 
-    cpu.advance(core, edit @regulator, jump, @now)
+    core = @regulator.line[place]
+    @cpus[core].advance(core, edit @regulator, jump, @now)
   }
 }
 

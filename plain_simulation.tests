@@ -40,7 +40,8 @@ fn run_cpus(scenario: Scenario, policy: Policy, end: Int) -> List<PlainCpu> {
       cpus[core].rate()
     })
 
-    for core, edit cpu in cpus {
+    for core in copy regulator.line {
+      edit cpu = cpus[core]
       if regulator.cores[core].is_paused { cpu.report.paused += 1us }
       cpu.fraction += (rates[core] << 20) * scenario.bus_capacity
         / max(rates.sum(), scenario.bus_capacity)

@@ -71,6 +71,51 @@ test "budgets that miss the total are refused under every policy" {
   expect run(scenario, each(Policy.all), 1ms) fails WrongTotal { total: 61, budgeted: 60 }
 }
 
+test "renders that overflow in the same microsecond are served in the line's order" {
+  render = Core { task: :render(10), budget: 10 }
+  cores: List<Core> = [Core { task: :idle, budget: 16 }, render, render]
+  scenario = Scenario { bus_capacity: 100, period: 10us, total: 36, loan_size: 100, cores }
+
+  reports = run(scenario, :sharing, 50us)
+  expect reports[1] is CoreReport { accesses: 72, borrowed: 22, .. }
+  expect reports[2] is CoreReport { accesses: 77, borrowed: 27, .. }
+}
+
+fn workstation_playback() -> Core {
+  frame_sizes: List<FrameSize> = [3_200_000, 2_000_000, 2_100_000, 1_900_000]
+  frames = Playback { rate: 150, frame_interval: 41_666us, frame_sizes }
+  Core { task: :playback(frames), budget: 150_000 }
+}
+
+fn renders(count: Size, budget: Accesses) -> List<Core> {
+  List.filled(count, Core { task: :render(300), budget })
+}
+
+fn share_for_a_second(cores: [Core], loan_size: LoanSize) -> List<CoreReport> {
+  total = cores.sum(core => core.budget)
+  run(Scenario { bus_capacity: 400, period: 1ms, total, loan_size, cores }, :sharing, 1s)
+}
+
+test "31 renders with no budget borrow about the same, and no frame is late" {
+  reports = share_for_a_second([workstation_playback()] + renders(31, budget: 0), loan_size: 10_000)
+  borrowed = reports[1..].map(report => report.borrowed)
+  expect borrowed.min() == 2_799_257 and borrowed.max() == 2_839_866
+  expect borrowed.sum() == 87_450_023
+  expect reports[0].frames is some(FrameReport { finished: 24, late: 0, .. })
+}
+
+test "renders take turns at loans as large as the pool" {
+  cores = [workstation_playback()] + renders(3, budget: 40_000)
+  reports = share_for_a_second(cores, loan_size: 150_000)
+  expect reports[1..].map(report => report.borrowed) == [26_955_773, 26_877_830, 26_867_304]
+}
+
+test "a small donation doesn't make the front of the line the worst place" {
+  donors: List<Core> = [Core { task: :idle, budget: 3000 }, Core { task: :idle, budget: 20_000 }]
+  reports = share_for_a_second(donors + renders(3, budget: 40_000), loan_size: 10_000)
+  expect reports[2..].map(report => report.borrowed) == [7_655_182, 7_653_111, 7_645_719]
+}
+
 type Small = Int where 1 <= it <= 30
 type SampleTask = idle | render(Small) | playback(Small, Small, [Small; 3])
 data SampleCore { task: SampleTask, budget: u8, is_protected: Bool }
