@@ -296,9 +296,10 @@ pub fn Regulator.on_overflow(edit self, core: Size, count: Accesses) -> Verdict 
   claim terminates
 
   if @accounts[core].is_paused { return :pause }
+  if count < @accounts[core].limit() { return :run(@accounts[core].limit() - count) }
 
   // A core that outran its prediction takes back all that's left of its own donation.
-  if count >= @accounts[core].limit() { @accounts[core].pooled = 0 }
+  @accounts[core].pooled = 0
 
   wanted = count + 1 - @accounts[core].limit()
   if wanted > 0 { @borrow_or_pause(core, wanted) }
@@ -310,8 +311,8 @@ pub fn Regulator.on_overflow(edit self, core: Size, count: Accesses) -> Verdict 
 }
 
 // Gives a core the fewest loans that cover `wanted`. If the pool has less than that, the core gets
-// all of it and is paused.
-fn Regulator.borrow_or_pause(edit self, core: Size, wanted: Size) {
+// all of it and is paused. A call here would add half to the cost of an overflow, so it's inline.
+inline fn Regulator.borrow_or_pause(edit self, core: Size, wanted: Size) {
   require core < @accounts.size
 
   // More than one loan is only wanted if a slow interrupt let the core run past its limit. The

@@ -1,5 +1,6 @@
 // Times the regulator's two handlers alone, and then whole simulations.
 import bandwidth { Accesses, Regulator, Reservation }
+import random
 import bandwidth/simulation { Core, Playback, RunTime, Scenario }
 
 // Half of the cores are idle, and the others borrow until they're paused.
@@ -26,6 +27,26 @@ fn time_handlers(cores: Size, periods: Size) {
   Console.print(
     "{cores} cores: {nanoseconds.to_fixed(1)} ns an overflow, with its share of the timer"
   )
+}
+
+// One core has the whole budget, and lends it to the others. Each of those borrows a random number
+// of loans, so the timer has to reorder the whole line.
+fn time_shuffled_line(cores: Size, periods: Size) {
+  var reservations = List.filled(cores, Reservation { budget: 0 })
+  reservations[0] = Reservation { budget: 1 << 40 }
+  var regulator = Regulator.new(1 << 40, reservations, loan_size: 1)
+  var rng = random.new(1), elapsed = 0s
+  counts = List.filled(cores, Accesses(0))
+
+  for _ in 0..periods {
+    for core in 1..cores { _ = regulator.on_overflow(core, rng.below(1_000_000)) }
+    start = Clock.monotonic()
+    regulator.start_period(counts)
+    elapsed += Clock.monotonic() - start
+  }
+
+  nanoseconds = 1e9 * elapsed.float_seconds() / F64(periods * cores)
+  Console.print("{cores} cores: the timer takes {nanoseconds.to_fixed(0)} ns a core, if all move")
 }
 
 // Every fourth core plays back, and the rest render at different rates.
@@ -56,6 +77,9 @@ fn time_simulation(core_count: Size, time: RunTime) {
 fn main() {
   time_handlers(4, periods: 10_000_000)
   time_handlers(4096, periods: 10_000)
+  time_shuffled_line(256, periods: 10_000)
+  time_shuffled_line(4096, periods: 1000)
+  time_shuffled_line(65_536, periods: 50)
   time_simulation(4, 1h)
   time_simulation(64, 1m)
 }
