@@ -84,6 +84,9 @@ fn Account.next_period(self, count: Accesses) -> Account {
   Account { ..fresh, pooled: fresh.donation(), was_paused: @is_paused }
 }
 
+// Whether the core began the period paused, with no budget to resume it.
+fn Account.is_waiting(self) -> Bool { @was_paused and @budget == 0 }
+
 // Lends what's left of the core's donation, up to `most`, and returns how much that was.
 fn Account.lend(edit self, most: Size) -> Accesses {
   part = min(@pooled, most)
@@ -119,6 +122,11 @@ pub type Regulator {
     if account.is_paused { @first_donor == @accounts.size }
   }
 
+  // The line always holds every core exactly once.
+  claim every core in 0..@accounts.size { @line.count_of(core) == 1 }
+  claim every core in @line { core < @accounts.size }
+  claim @line.size == @accounts.size and @spare_line.size == @accounts.size
+
   claim every pub method { @has_settings_of(old self) }
 
 pub spec fn Regulator.has_settings_of(self, other: Regulator) -> Bool {
@@ -142,6 +150,7 @@ pub fn Regulator.new(total: Accesses, reservations: [Reservation], loan_size: Lo
       and result.loan_size == loan_size
       and result.accounts.size == reservations.size
       and every core, account in result.accounts { account.is_new_for(reservations[core]) }
+      and every place, core in result.line { core == place }
   }
 
   var accounts = List<Account>(), budgeted: i128 = 0
@@ -169,6 +178,17 @@ pub fn Regulator.pool(self) -> Int {
 // whose account isn't paused. A paused core with no budget is only resumed if it can have a loan.
 pub fn Regulator.start_period(edit self, counts: [Accesses]) {
   require counts.size == @accounts.size
+
+  // Those that borrowed least go to the front of the line, and ties keep their order.
+  claim line.is_in_order(@line, old @accounts) and line.is_stable(@line, old @line, old @accounts)
+
+  // No core gets a loan while one that's ahead of it in the new line is left paused.
+  claim @served_in_line()
+
+  // A loan is whole, unless it empties the pool.
+  claim every account in @accounts {
+    account.borrowed == 0 or account.borrowed == @loan_size or @is_pool_empty()
+  }
 
   // No pause or loan carries over, except that a paused core with no budget still wants a loan.
   claim every core, account in @accounts {
@@ -221,28 +241,31 @@ pub fn Regulator.start_period(edit self, counts: [Accesses]) {
   for core, edit account in @accounts { account = account.next_period(counts[core]) }
   @first_donor = 0
 
-  // A paused core with no budget has already asked for a loan, so it's served first.
-  spec fresh = @accounts
-  for place in 0..@line.size {
-    invariant @has_settings_of(old self)
-    invariant every other, account in @accounts {
-      account.predicted == fresh[other].predicted
-        and account.was_paused == fresh[other].was_paused
-        and account.pooled + account.lent == fresh[other].pooled
-    }
+  @serve_waiting_cores()
+}
 
-    invariant every other, account in @accounts {
-      if @line[..place].has(other) and account.was_paused and account.budget == 0 {
-        account.is_paused == (account.borrowed == 0) and account.borrowed <= @loan_size
-      } else {
-        not account.is_paused and account.borrowed == 0
-      }
+// A paused core with no budget has already asked for a loan, so it's served as the period starts.
+fn Regulator.serve_waiting_cores(edit self) {
+  proved require every account in @accounts { account.borrowed == 0 and not account.is_paused }
+  claim @only_made_loans(old self) and @served_in_line()
+  claim every account in @accounts { @has_served(account) }
+  claim never panics
+  claim terminates
+
+  for place in 0..@line.size {
+    invariant @only_made_loans(old self) and @served_in_line()
+    invariant every done in 0..place { @has_served(@accounts[@line[done]]) }
+    invariant every later in place..@line.size {
+      @accounts[@line[later]].borrowed == 0 and not @accounts[@line[later]].is_paused
     }
 
     core = @line[place]
-    if @accounts[core].was_paused and @accounts[core].budget == 0 {
-      @borrow_or_pause(core, wanted: 1)
-    }
+    proof line.stands_once(@line, place)
+    if @accounts[core].is_waiting() { @borrow_or_pause(core, wanted: 1) }
+  }
+
+  prove every core in 0..@accounts.size {
+    any place in 0..@line.size { @line[place] == core }
   }
 }
 
@@ -256,16 +279,23 @@ pub fn Regulator.on_overflow(edit self, core: Size, count: Accesses) -> Verdict 
   claim (result is :pause) == @accounts[core].is_paused
   claim if result is :run(more) { more > 0 and count + more == @accounts[core].limit() }
   claim if result is :pause {
-    (every account in @accounts { account.pooled == 0 })
-      and ((old @accounts)[core].is_paused or count >= @accounts[core].grant())
+    @is_pool_empty() and ((old @accounts)[core].is_paused or count >= @accounts[core].grant())
   }
 
   // A paused core stays paused, and no other core loses what it was told that it could use.
   claim if (old @accounts)[core].is_paused { identical(self, old self) }
   claim @only_affected(core, old self)
 
-  // Predictions, and so donations, are only made as a period starts.
-  claim @has_predictions_of(old self)
+  // Predictions, and so donations, are only made as a period starts. The line only changes then
+  // too.
+  claim @has_predictions_of(old self) and @line == old @line
+
+  // No other core borrows, and no loan is taken back.
+  claim every other, account in @accounts {
+    other == core or account.borrowed == (old @accounts)[other].borrowed
+  }
+
+  claim @accounts[core].borrowed >= (old @accounts)[core].borrowed
 
   spec before = (old @accounts)[core]
 
@@ -287,6 +317,9 @@ pub fn Regulator.on_overflow(edit self, core: Size, count: Accesses) -> Verdict 
 
   // Short loans can't cause a storm of interrupts, since one empties the pool.
   claim @got_whole_loans(core, old self)
+
+  // A donor is only drawn on once those with lower numbers have nothing left.
+  claim @drew_in_order(old self)
 
   // The work is limited by the number of cores, whatever the count and the loan size.
   claim Account.lend.calls.size <= @accounts.size
@@ -313,7 +346,24 @@ pub fn Regulator.on_overflow(edit self, core: Size, count: Accesses) -> Verdict 
 // Gives a core the fewest loans that cover `wanted`. If the pool has less than that, the core gets
 // all of it and is paused. A call here would add half to the cost of an overflow, so it's inline.
 inline fn Regulator.borrow_or_pause(edit self, core: Size, wanted: Size) {
-  require core < @accounts.size
+  proved require core < @accounts.size and 0 < wanted <= 1 << 48 and not @accounts[core].is_paused
+
+  spec had = (old @accounts)[core].borrowed
+
+  claim @only_made_loans(old self) and @only_affected(core, old self)
+  claim @drew_in_order(old self) and @got_whole_loans(core, old self)
+  claim every other, account in @accounts {
+    other == core or account.borrowed == (old @accounts)[other].borrowed
+  }
+
+  claim had <= @accounts[core].borrowed < had + wanted + @loan_size
+  claim @accounts[core].is_paused == (@accounts[core].borrowed < had + wanted)
+  claim if wanted <= @loan_size { @accounts[core].borrowed <= had + @loan_size }
+  claim if (old self).is_pool_empty() { @accounts[core].borrowed == had }
+  claim @accounts[core].borrowed >= had + @loan_size or @is_pool_empty()
+  claim Account.lend.calls.size <= @accounts.size
+  claim never panics
+  claim terminates
 
   // More than one loan is only wanted if a slow interrupt let the core run past its limit. The
   // usual case needs no division.
@@ -321,12 +371,72 @@ inline fn Regulator.borrow_or_pause(edit self, core: Size, wanted: Size) {
 
   var drawn = 0
   while drawn < in_whole_loans and @first_donor < @accounts.size {
+    invariant 0 <= drawn <= in_whole_loans and old @first_donor <= @first_donor <= @accounts.size
+    invariant @accounts.sum(account => account.lent)
+      == (old @accounts).sum(account => account.lent) + drawn
+    invariant @accounts.sum(account => account.grant()) + drawn == @total
+    invariant every donor, account in @accounts {
+      before = (old @accounts)[donor]
+      identical(account, Account { ..before, pooled: account.pooled, lent: account.lent })
+        and account.pooled + account.lent == before.pooled + before.lent
+        and account.lent >= before.lent
+        and (if donor < @first_donor { account.pooled == 0 })
+        and (if donor > @first_donor { account.lent == before.lent })
+    }
+
+    invariant if (old self).is_pool_empty() { drawn == 0 }
+    invariant Account.lend.calls.size
+      <= @first_donor + Int(drawn == in_whole_loans and @first_donor < @accounts.size)
+    decreases (@accounts.size - @first_donor, in_whole_loans - drawn)
+
     drawn += @accounts[@first_donor].lend(most: in_whole_loans - drawn)
     if @accounts[@first_donor].pooled == 0 { @first_donor += 1 }
   }
 
+  prove @accounts[core].grant() + drawn <= @total
+  prove @accounts[core].borrowed + drawn <= @total
   @accounts[core].borrowed += drawn
   if drawn < wanted { @accounts[core].is_paused = true }
+}
+
+pub spec fn Regulator.is_pool_empty(self) -> Bool {
+  every account in @accounts { account.pooled == 0 }
+}
+
+// Whether the cores and the line are as they were, apart from pauses and loans out of the pool.
+spec fn Regulator.only_made_loans(self, before: Regulator) -> Bool {
+  @has_settings_of(before) and @line == before.line and every core, account in @accounts {
+    earlier = before.accounts[core]
+    account.predicted == earlier.predicted
+      and account.was_paused == earlier.was_paused
+      and account.pooled + account.lent == earlier.pooled + earlier.lent
+      and account.pooled <= earlier.pooled
+  }
+}
+
+// Whether a waiting core has one loan or is still paused, and any other core has neither.
+spec fn Regulator.has_served(self, account: Account) -> Bool {
+  if not account.is_waiting() { return account.borrowed == 0 and not account.is_paused }
+  account.is_paused == (account.borrowed == 0)
+    and (account.borrowed == @loan_size or (account.borrowed < @loan_size and @is_pool_empty()))
+}
+
+// Whether no donor has lent since `before` while one with a lower number has anything left.
+pub spec fn Regulator.drew_in_order(self, before: Regulator) -> Bool {
+  @accounts.size == before.accounts.size and every donor, account in @accounts {
+    if account.lent > before.accounts[donor].lent {
+      every lower in 0..donor { @accounts[lower].pooled == 0 }
+    }
+  }
+}
+
+// Whether no core that's behind a paused one in the line has borrowed.
+pub spec fn Regulator.served_in_line(self) -> Bool {
+  every later, core in @line {
+    every earlier in 0..later {
+      if @accounts[@line[earlier]].is_paused { @accounts[core].borrowed == 0 }
+    }
+  }
 }
 
 // Whether every other core has the limit that it had before, and is as paused as it was.
@@ -342,8 +452,7 @@ pub spec fn Regulator.only_affected(self, core: Size, before: Regulator) -> Bool
 pub spec fn Regulator.got_whole_loans(self, core: Size, before: Regulator) -> Bool {
   require core < @accounts.size and @accounts.size == before.accounts.size
 
-  (@accounts[core].borrowed - before.accounts[core].borrowed) % @loan_size == 0
-    or every account in @accounts { account.pooled == 0 }
+  (@accounts[core].borrowed - before.accounts[core].borrowed) % @loan_size == 0 or @is_pool_empty()
 }
 
 pub spec fn Regulator.has_predictions_of(self, other: Regulator) -> Bool {

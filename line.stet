@@ -4,23 +4,69 @@
 // and n if nothing moves. It's written out because std's stable sorts may allocate.
 import ./bandwidth { Account }
 
-// Cores that borrowed the same keep their order. `spare` is room to work in.
+pub spec fn borrowed_by(core: Int, accounts: [Account]) -> Int {
+  if 0 <= core < accounts.size { accounts[core].borrowed } else { 0 }
+}
+
+pub spec fn is_in_order(line: [Size], accounts: [Account]) -> Bool {
+  every later in 0..line.size {
+    every earlier in 0..later {
+      borrowed_by(line[earlier], accounts) <= borrowed_by(line[later], accounts)
+    }
+  }
+}
+
+// The cores that borrowed exactly `amount`, in the line's order.
+pub spec fn tied_at(amount: Int, line: [Size], accounts: [Account]) -> [Size] {
+  line.filter(core => borrowed_by(core, accounts) == amount)
+}
+
+// Whether the line has the cores that it had before, with any that tie in the same order.
+pub spec fn is_stable(line: [Size], before: [Size], accounts: [Account]) -> Bool {
+  is_permutation(line, before) and every amount: Int {
+    tied_at(amount, line, accounts) == tied_at(amount, before, accounts)
+  }
+}
+
+// `spare` is room to work in.
 pub fn reorder(edit line: [Size], edit spare: [Size], accounts: [Account]) {
+  proved require spare.size == line.size and every core in line { core < accounts.size }
+  claim is_in_order(line, accounts) and is_stable(line, old line, accounts)
+  claim every core in line { core < accounts.size }
+  claim never panics
+  claim terminates
+
   var sorted = run_end(line, 0, accounts)
   while sorted < line.size {
+    invariant sorted <= line.size and is_in_order(line[..sorted], accounts)
+    invariant is_stable(line, old line, accounts)
+    invariant every core in line { core < accounts.size }
+    decreases line.size - sorted
+
     // Each pass merges the runs in pairs, which halves their number.
     sorted = merge_with_next(edit line, 0, sorted, edit spare, accounts)
     var start = sorted
     while start < line.size {
-      start =
-        merge_with_next(edit line, start, run_end(line, start, accounts), edit spare, accounts)
+      invariant sorted <= start and is_in_order(line[..sorted], accounts)
+      invariant is_stable(line, old line, accounts)
+      invariant every core in line { core < accounts.size }
+      decreases line.size - start
+
+      middle = run_end(line, start, accounts)
+      start = merge_with_next(edit line, start, middle, edit spare, accounts)
     }
   }
 }
 
 // Where the run of cores that are in order from `start` ends.
 fn run_end(line: [Size], start: Size, accounts: [Account]) -> Size {
+  proved require start <= line.size and every core in line { core < accounts.size }
+  claim min(start + 1, line.size) <= result <= line.size
+  claim is_in_order(line[start..result], accounts)
+
   for place in start + 1..line.size {
+    invariant is_in_order(line[start..min(place, line.size)], accounts)
+
     if accounts[line[place]].borrowed < accounts[line[place - 1]].borrowed { return place }
   }
 
@@ -35,22 +81,104 @@ fn merge_with_next(
   edit spare: [Size],
   accounts: [Account],
 ) -> Size {
+  proved require start <= middle <= line.size and spare.size == line.size
+  proved require every core in line { core < accounts.size }
+  proved require is_in_order(line[start..middle], accounts)
+  claim min(middle + 1, line.size) <= result <= line.size
+  claim line[..start] == (old line)[..start] and is_in_order(line[start..result], accounts)
+  claim is_stable(line, old line, accounts)
+  claim every core in line { core < accounts.size }
+
   end = run_end(line, middle, accounts)
   merge(line[start..middle], line[middle..end], edit spare[start..end], accounts)
   line[start..end].copy_from(spare[start..end])
+
+  prove old line
+    == (old line)[..start]
+      + ((old line)[start..middle] + (old line)[middle..end])
+      + (old line)[end..]
+  prove line == (old line)[..start] + spare[start..end] + (old line)[end..]
+  proof stable_within(
+    (old line)[..start],
+    spare[start..end],
+    (old line)[start..middle] + (old line)[middle..end],
+    (old line)[end..],
+    accounts,
+  )
   end
 }
 
+proof fn stable_within(
+  front: [Size],
+  part: [Size],
+  before: [Size],
+  back: [Size],
+  accounts: [Account],
+) {
+  require is_stable(part, before, accounts)
+  claim is_stable(front + part + back, front + before + back, accounts)
+}
+
 fn merge(front: [Size], back: [Size], edit merged: [Size], accounts: [Account]) {
+  proved require merged.size == front.size + back.size
+  proved require every core in front { core < accounts.size }
+  proved require every core in back { core < accounts.size }
+  proved require is_in_order(front, accounts) and is_in_order(back, accounts)
+  claim is_in_order(merged, accounts) and is_stable(merged, front + back, accounts)
+  claim every core in merged { core < accounts.size }
+
   var i = 0, j = 0
   for place in 0..merged.size {
+    invariant 0 <= i <= front.size and 0 <= j <= back.size and i + j == place
+    invariant every core in merged[..place] { core < accounts.size }
+    invariant is_in_order(merged[..place], accounts)
+    invariant every core in merged[..place] {
+      (i == front.size or borrowed_by(core, accounts) <= borrowed_by(front[i], accounts))
+        and (j == back.size or borrowed_by(core, accounts) <= borrowed_by(back[j], accounts))
+    }
+
+    invariant i == front.size or every core in back[..j] {
+      borrowed_by(core, accounts) < borrowed_by(front[i], accounts)
+    }
+
+    invariant is_stable(merged[..place], front[..i] + back[..j], accounts)
+
+    spec done = merged[..place]
     if j == back.size
         or (i < front.size and accounts[front[i]].borrowed <= accounts[back[j]].borrowed) {
       merged[place] = front[i]
+      proof stable_overtake(done, front[..i], front[i], back[..j], accounts)
+      prove merged[..place + 1] == done + [front[i]] and front[..i + 1] == front[..i] + [front[i]]
       i += 1
     } else {
       merged[place] = back[j]
+      proof stable_within([], done, front[..i] + back[..j], [back[j]], accounts)
+      prove merged[..place + 1] == done + [back[j]]
+        and front[..i] + back[..j + 1] == front[..i] + back[..j] + [back[j]]
       j += 1
+    }
+  }
+}
+
+proof fn stable_overtake(
+  done: [Size],
+  front: [Size],
+  core: Size,
+  back: [Size],
+  accounts: [Account],
+) {
+  require is_stable(done, front + back, accounts)
+  require every other in back { borrowed_by(other, accounts) < borrowed_by(core, accounts) }
+  claim is_stable(done + [core], front + [core] + back, accounts)
+
+  prove tied_at(borrowed_by(core, accounts), back, accounts) == []
+}
+
+pub proof fn stands_once(line: [Size], place: Int) {
+  require 0 <= place < line.size and line.count_of(line[place]) == 1
+  claim every other, core in line { other == place or core != line[place] } by {
+    if other != place and core == line[place] {
+      count_of_repeated(line, min(other, place), max(other, place))
     }
   }
 }
