@@ -1,0 +1,114 @@
+// Rules that take several calls of the regulator to state. Nothing but tests calls these functions.
+import ./bandwidth { Accesses, Account, Regulator }
+import ./line { borrowed_by, is_in_order, is_stable, tied_at }
+
+pub type Call = start_period(List<Accesses>) | on_overflow(Size, Accesses)
+
+// Makes the calls until a paused core with no budget gets a loan, and counts the periods that had a
+// donation and left it paused.
+pub fn periods_passed_over(edit regulator: Regulator, core: Size, calls: [Call]) -> Size {
+  require core < regulator.accounts.size
+  require regulator.accounts[core].is_paused and regulator.accounts[core].budget == 0
+
+  // It gets a loan within as many periods that have a donation as there are cores.
+  claim result < regulator.accounts.size
+
+  var missed = 0
+  for call in calls {
+    invariant regulator.has_settings_of(old regulator) and regulator.accounts[core].is_paused
+    invariant missed >= 0
+    invariant missed == 0
+      or (regulator.accounts[core].borrowed == 0
+        and missed + next_place(core, regulator.line, regulator.accounts) < regulator.accounts.size)
+
+    spec before = regulator
+    match call {
+      :on_overflow(other, count) => {
+        _ = regulator.on_overflow(other, count)
+        proof borrowing_only_helps(core, regulator.line, regulator.accounts, before.accounts)
+      }
+      :start_period(counts) => {
+        regulator.start_period(counts)
+        if regulator.accounts[core].borrowed > 0 { break }
+
+        prove regulator.accounts[core].is_paused
+        prove if missed > 0 {
+          place_of(core, regulator.line) == next_place(core, before.line, before.accounts)
+        } by {
+          takes_next_place(core, regulator.line, before.line, before.accounts)
+        }
+
+        if regulator.accounts.any(account => account.donation() > 0) {
+          proof is_behind_a_borrower(core, regulator)
+          missed += 1
+        }
+      }
+    }
+  }
+
+  missed
+}
+
+spec fn place_of(core: Int, line: [Size]) -> Int {
+  line.find_where(each => each == core) else line.size
+}
+
+// The place that a core will have in the next period, if it hasn't borrowed and nobody else does.
+spec fn next_place(core: Int, line: [Size], accounts: [Account]) -> Int {
+  claim 0 <= result <= place_of(core, line)
+
+  line[..place_of(core, line)].count(ahead => borrowed_by(ahead, accounts) == 0)
+}
+
+proof fn borrowing_only_helps(core: Int, line: [Size], accounts: [Account], before: [Account]) {
+  require accounts.size == before.size
+  require every other, account in accounts { account.borrowed >= before[other].borrowed }
+  claim next_place(core, line, accounts) <= next_place(core, line, before)
+}
+
+proof fn takes_next_place(core: Size, line: [Size], before: [Size], accounts: [Account]) {
+  require is_in_order(line, accounts) and is_stable(line, before, accounts)
+  require line.count_of(core) == 1 and borrowed_by(core, accounts) == 0
+  claim place_of(core, line) == next_place(core, before, accounts)
+
+  prove before.count_of(core) == 1
+
+  keeps_place_in_tie(core, line, accounts)
+  keeps_place_in_tie(core, before, accounts)
+  prove tied_at(0, line, accounts) == tied_at(0, before, accounts)
+  prove every ahead in line[..place_of(core, line)] { borrowed_by(ahead, accounts) == 0 }
+}
+
+proof fn keeps_place_in_tie(core: Size, line: [Size], accounts: [Account]) {
+  require line.has(core) and borrowed_by(core, accounts) == 0
+  claim place_of(core, tied_at(0, line, accounts)) == next_place(core, line, accounts)
+
+  place = place_of(core, line)
+  ahead = tied_at(0, line[..place], accounts)
+  prove line == line[..place] + [core] + line[place + 1..]
+  prove tied_at(0, line, accounts) == ahead + [core] + tied_at(0, line[place + 1..], accounts)
+  prove not ahead.has(core)
+  prove ahead.size == next_place(core, line, accounts)
+  first_is_found(core, ahead, tied_at(0, line[place + 1..], accounts))
+}
+
+proof fn first_is_found(core: Size, ahead: [Size], behind: [Size]) {
+  require not ahead.has(core)
+  claim place_of(core, ahead + [core] + behind) == ahead.size
+
+  prove (ahead + [core] + behind)[ahead.size] == core
+}
+
+// If a core is left paused, all that was donated has gone to cores that are ahead of it.
+proof fn is_behind_a_borrower(core: Size, regulator: Regulator) {
+  require core < regulator.accounts.size and regulator.served_in_line()
+  require regulator.accounts[core].is_paused and regulator.accounts[core].borrowed == 0
+  require any account in regulator.accounts { account.pooled + account.lent > 0 }
+  claim next_place(core, regulator.line, regulator.accounts) < place_of(core, regulator.line)
+
+  prove regulator.accounts.sum(account => account.lent) > 0
+
+  borrower = regulator.accounts.find_where(account => account.borrowed > 0) else never
+  prove regulator.line.count_of(borrower) == 1 and regulator.line.count_of(core) == 1
+  prove place_of(borrower, regulator.line) < place_of(core, regulator.line)
+}
