@@ -253,7 +253,6 @@ fn Regulator.serve_waiting_cores(edit self) {
   claim terminates
 
   for place in 0..@line.size {
-    invariant @only_made_loans(old self) and @served_in_line()
     invariant every done in 0..place { @has_served(@accounts[@line[done]]) }
     invariant every later in place..@line.size {
       @accounts[@line[later]].borrowed == 0 and not @accounts[@line[later]].is_paused

@@ -28,7 +28,7 @@ pub spec fn is_stable(line: [Size], before: [Size], accounts: [Account]) -> Bool
   }
 }
 
-// `spare` is room to work in.
+// Sorts the line by what each core has borrowed. `spare` is room to work in.
 pub fn reorder(edit line: [Size], edit spare: [Size], accounts: [Account]) {
   proved require spare.size == line.size and every core in line { core < accounts.size }
   claim is_in_order(line, accounts) and is_stable(line, old line, accounts)
@@ -38,9 +38,7 @@ pub fn reorder(edit line: [Size], edit spare: [Size], accounts: [Account]) {
 
   var sorted = run_end(line, 0, accounts)
   while sorted < line.size {
-    invariant sorted <= line.size and is_in_order(line[..sorted], accounts)
     invariant is_stable(line, old line, accounts)
-    invariant every core in line { core < accounts.size }
     decreases line.size - sorted
 
     // Each pass merges the runs in pairs, which halves their number.
@@ -48,8 +46,6 @@ pub fn reorder(edit line: [Size], edit spare: [Size], accounts: [Account]) {
     var start = sorted
     while start < line.size {
       invariant sorted <= start and is_in_order(line[..sorted], accounts)
-      invariant is_stable(line, old line, accounts)
-      invariant every core in line { core < accounts.size }
       decreases line.size - start
 
       middle = run_end(line, start, accounts)
@@ -65,8 +61,6 @@ fn run_end(line: [Size], start: Size, accounts: [Account]) -> Size {
   claim is_in_order(line[start..result], accounts)
 
   for place in start + 1..line.size {
-    invariant is_in_order(line[start..min(place, line.size)], accounts)
-
     if accounts[line[place]].borrowed < accounts[line[place - 1]].borrowed { return place }
   }
 
@@ -93,11 +87,6 @@ fn merge_with_next(
   merge(line[start..middle], line[middle..end], edit spare[start..end], accounts)
   line[start..end].copy_from(spare[start..end])
 
-  prove old line
-    == (old line)[..start]
-      + ((old line)[start..middle] + (old line)[middle..end])
-      + (old line)[end..]
-  prove line == (old line)[..start] + spare[start..end] + (old line)[end..]
   proof stable_within(
     (old line)[..start],
     spare[start..end],
@@ -108,6 +97,7 @@ fn merge_with_next(
   end
 }
 
+// A stable change to part of the line is a stable change to all of it.
 proof fn stable_within(
   front: [Size],
   part: [Size],
@@ -130,36 +120,32 @@ fn merge(front: [Size], back: [Size], edit merged: [Size], accounts: [Account]) 
   var i = 0, j = 0
   for place in 0..merged.size {
     invariant 0 <= i <= front.size and 0 <= j <= back.size and i + j == place
-    invariant every core in merged[..place] { core < accounts.size }
-    invariant is_in_order(merged[..place], accounts)
     invariant every core in merged[..place] {
       (i == front.size or borrowed_by(core, accounts) <= borrowed_by(front[i], accounts))
         and (j == back.size or borrowed_by(core, accounts) <= borrowed_by(back[j], accounts))
     }
 
+    // A tie goes to the front run, so a core only overtakes those that borrowed more.
+    invariant is_stable(merged[..place], front[..i] + back[..j], accounts)
     invariant i == front.size or every core in back[..j] {
       borrowed_by(core, accounts) < borrowed_by(front[i], accounts)
     }
-
-    invariant is_stable(merged[..place], front[..i] + back[..j], accounts)
 
     spec done = merged[..place]
     if j == back.size
         or (i < front.size and accounts[front[i]].borrowed <= accounts[back[j]].borrowed) {
       merged[place] = front[i]
       proof stable_overtake(done, front[..i], front[i], back[..j], accounts)
-      prove merged[..place + 1] == done + [front[i]] and front[..i + 1] == front[..i] + [front[i]]
       i += 1
     } else {
       merged[place] = back[j]
       proof stable_within([], done, front[..i] + back[..j], [back[j]], accounts)
-      prove merged[..place + 1] == done + [back[j]]
-        and front[..i] + back[..j + 1] == front[..i] + back[..j] + [back[j]]
       j += 1
     }
   }
 }
 
+// A core may be merged after others that were behind it, if they all borrowed less.
 proof fn stable_overtake(
   done: [Size],
   front: [Size],
@@ -176,9 +162,5 @@ proof fn stable_overtake(
 
 pub proof fn stands_once(line: [Size], place: Int) {
   require 0 <= place < line.size and line.count_of(line[place]) == 1
-  claim every other, core in line { other == place or core != line[place] } by {
-    if other != place and core == line[place] {
-      count_of_repeated(line, min(other, place), max(other, place))
-    }
-  }
+  claim every other, core in line { other == place or core != line[place] }
 }

@@ -17,6 +17,8 @@ pub fn periods_passed_over(edit regulator: Regulator, core: Size, calls: [Call])
   for call in calls {
     invariant regulator.has_settings_of(old regulator) and regulator.accounts[core].is_paused
     invariant missed >= 0
+
+    // Each period that passes it over moves it at least one place toward the front.
     invariant missed == 0
       or (regulator.accounts[core].borrowed == 0
         and missed + next_place(core, regulator.line, regulator.accounts) < regulator.accounts.size)
@@ -31,7 +33,6 @@ pub fn periods_passed_over(edit regulator: Regulator, core: Size, calls: [Call])
         regulator.start_period(counts)
         if regulator.accounts[core].borrowed > 0 { break }
 
-        prove regulator.accounts[core].is_paused
         prove if missed > 0 {
           place_of(core, regulator.line) == next_place(core, before.line, before.accounts)
         } by {
@@ -71,11 +72,7 @@ proof fn takes_next_place(core: Size, line: [Size], before: [Size], accounts: [A
   require line.count_of(core) == 1 and borrowed_by(core, accounts) == 0
   claim place_of(core, line) == next_place(core, before, accounts)
 
-  prove before.count_of(core) == 1
-
   keeps_place_in_tie(core, line, accounts)
-  keeps_place_in_tie(core, before, accounts)
-  prove tied_at(0, line, accounts) == tied_at(0, before, accounts)
   prove every ahead in line[..place_of(core, line)] { borrowed_by(ahead, accounts) == 0 }
 }
 
@@ -85,18 +82,8 @@ proof fn keeps_place_in_tie(core: Size, line: [Size], accounts: [Account]) {
 
   place = place_of(core, line)
   ahead = tied_at(0, line[..place], accounts)
-  prove line == line[..place] + [core] + line[place + 1..]
   prove tied_at(0, line, accounts) == ahead + [core] + tied_at(0, line[place + 1..], accounts)
-  prove not ahead.has(core)
   prove ahead.size == next_place(core, line, accounts)
-  first_is_found(core, ahead, tied_at(0, line[place + 1..], accounts))
-}
-
-proof fn first_is_found(core: Size, ahead: [Size], behind: [Size]) {
-  require not ahead.has(core)
-  claim place_of(core, ahead + [core] + behind) == ahead.size
-
-  prove (ahead + [core] + behind)[ahead.size] == core
 }
 
 // If a core is left paused, all that was donated has gone to cores that are ahead of it.
@@ -105,10 +92,4 @@ proof fn is_behind_a_borrower(core: Size, regulator: Regulator) {
   require regulator.accounts[core].is_paused and regulator.accounts[core].borrowed == 0
   require any account in regulator.accounts { account.pooled + account.lent > 0 }
   claim next_place(core, regulator.line, regulator.accounts) < place_of(core, regulator.line)
-
-  prove regulator.accounts.sum(account => account.lent) > 0
-
-  borrower = regulator.accounts.find_where(account => account.borrowed > 0) else never
-  prove regulator.line.count_of(borrower) == 1 and regulator.line.count_of(core) == 1
-  prove place_of(borrower, regulator.line) < place_of(core, regulator.line)
 }
