@@ -12,6 +12,8 @@ In the demo, one core plays 240 frames while three others render:
 | Fixed budgets | 0 | 6.1 ms | 1,200 million |
 | Sharing | 0 | 7.7 ms | 2,005 million |
 
+With sharing, each of the three renders borrows 268 million. Equal renders take turns at the pool.
+
 To run it, and to add the package to your own program:
 
     stet build demo/main.stet -o tmp/demo && tmp/demo
@@ -49,7 +51,7 @@ Time passes in whole microseconds, and a core keeps its share of the bus for all
 
 ## Driving the regulator yourself
 
-Keep a counter for each core. Call `on_overflow` when a core wants to go past its limit, and `start_period` from your timer. After that, reset each counter, and resume each core whose account isn't paused. The regulator has no lock, so make one call at a time.
+Keep a counter for each core. Call `on_overflow` when a core wants to go past its limit, and `start_period` from your timer. After that, reset each counter, and resume each core whose account isn't paused. The regulator has no lock, so make one call at a time. If several cores overflow at once, call it for them in the order of `regulator.line`, as the simulator does.
 
 ```stet
 import studio/bandwidth { Regulator, Reservation }
@@ -70,8 +72,9 @@ fn main() {
 
 - **Prediction.** Each period, a core's prediction moves halfway toward an eighth above what it just used. If it outran the prediction or was paused, it gets its whole budget back.
 - **Donation.** A core donates the rest of its budget to the pool, unless it's protected. Protect playback if it can't afford to lose the rest of a period to a wrong prediction.
-- **Overflow.** The core takes back what's left of its own donation. Failing that it borrows up to `loan_size`, and failing that it's paused.
-- **Resuming.** The next period resumes a paused core. If its budget is 0, it gets one of the period's first loans, or else stays paused.
+- **Overflow.** The core takes back what's left of its own donation. Failing that it borrows `loan_size`, or all of the pool if that's less, and failing that it's paused. A loan comes from the lowest-numbered donor first, and from as many as it takes.
+- **The line.** As each period starts, the cores are lined up by what they borrowed in the last, least first, and ties keep their order. Cores that ask at the same moment are served in that order, and nothing is held back for one that hasn't asked. So the line evens out equal renders, while a faster render asks sooner and may still borrow more.
+- **Resuming.** The next period resumes a paused core. If its budget is 0, it gets one of the period's first loans, in the new line's order, or else stays paused.
 
 ## What's proved
 
@@ -84,12 +87,14 @@ These hold for the regulator, after any sequence of calls:
 - A core is never told to run past its grant. Once paused, it stays paused until a new period gives it accesses to make.
 - A core is paused only when it has used its grant and the pool is empty.
 - An overflow below the limit changes nothing. No overflow lowers the core's own limit, or changes another core's limit or any prediction.
-- A core takes back what's left of its own donation before it borrows, and a loan never puts its limit more than `loan_size` past its count. An overflow that borrows gets at least `loan_size`, unless it takes the last of a donation.
+- A core takes back what's left of its own donation before it borrows, and a loan never puts its limit more than `loan_size` past its count. An overflow that borrows gets whole loans, unless it empties the pool. It only draws on a donor once those with lower numbers have nothing left.
 - A core that was paused has its whole budget in the next period. Every core starts a period with at least what it used in the last, up to its budget.
 - If a core made no accesses and wasn't paused, its prediction falls by at least half. If it made up to half as many as predicted, it falls by at least a fifth. All of an unprotected core's predicted leftovers are donated.
-- No loan carries over. Only a paused core with no budget starts a period with a loan, which is at most `loan_size`.
+- No loan carries over. Only a paused core with no budget starts a period with a loan, which is `loan_size`, or less if it empties the pool. None gets one while a core that's ahead of it in the line stays paused.
+- The line holds every core exactly once, at first in order of number. Each period starts with it sorted by what was borrowed in the last, with ties in their old order, and no overflow changes it.
+- A paused core with no budget gets a loan within as many periods that have a donation as there are cores, whatever the other cores do (proved.stet).
 - The two handlers always finish and never panic, given a core that exists and a count for each core. Those arguments and the ranges of numbers are checked at run time. The compiler also checks that the handlers don't allocate, though not again in an importer's program, or for JavaScript.
-- An overflow goes to the pool at most once for each core, and once more, whatever the count and the loan size. There's no other proved limit on the handlers' time.
+- An overflow draws on donors no more times than there are cores, whatever the count and the loan size. There's no other proved limit on the handlers' time.
 
 These hold for the simulated machine, with any number of cores, in every period of a regulated run:
 
@@ -109,11 +114,12 @@ The proofs about the machine and the results cover calls that return. The simula
 
 ## What's only tested
 
-- The prediction's exact formula, and the exact size and order of loans, are compared with a regulator that hands out single tokens.
-- The bus's shares, the timing of events, playback's delays and the exact numbers in each report, loans included, are compared with a simulation that visits every access, on up to 70 cores. A run of 300 cores is compared with answers worked out by hand.
+- The prediction's exact formula, and the regulator's answers as a whole, are compared with a regulator that hands out single tokens.
+- The bus's shares, the timing of events, the order in which simulated cores are served, playback's delays and the exact numbers in each report, loans included, are compared with a simulation that visits every access, on up to 70 cores. A run of 300 cores is compared with answers worked out by hand.
+- That equal renders borrow about the same is checked on four machines, with up to 31 renders.
 - Runs with numbers of every allowed size don't panic, carry more than the bus can, or report a negative delay. An unregulated run has no pauses or loans.
 - `render_gain`, its percentage and the printed tables are compared with answers worked out by hand.
 
 ## Speed
 
-bench/main.stet measured about 5 ns for an overflow, with 4 cores or 4,096. The simulator jumps from event to event, and visits every core at each. It ran an hour of 4 cores in about 1.5 s, and a minute of 64 cores in about 4 s. It simulates every overflow, so tiny loans are slow: a second of 4 cores with a `loan_size` of 1 took about 0.5 s.
+bench/main.stet measured 7 to 11 ns for an overflow and its share of the timer, with 4 cores or 4,096, on a noisy machine. The timer sorts the line, in n log n steps at worst. With every core changing places, it took about 70 ns a core for 256 cores, 100 ns for 4,096 and 170 ns for 65,536. The simulator jumps from event to event, and visits every core at each. It ran an hour of 4 cores in about 1.7 s, and a minute of 64 cores in about 4.5 s. It simulates every overflow, so tiny loans are slow: a second of 4 cores with a `loan_size` of 1 took about 0.7 s.

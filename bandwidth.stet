@@ -285,8 +285,7 @@ pub fn Regulator.on_overflow(edit self, core: Size, count: Accesses) -> Verdict 
   claim if (old @accounts)[core].is_paused { identical(self, old self) }
   claim @only_affected(core, old self)
 
-  // Predictions, and so donations, are only made as a period starts. The line only changes then
-  // too.
+  // Predictions, and so donations, only change as a period starts, and so does the line.
   claim @has_predictions_of(old self) and @line == old @line
 
   // No other core borrows, and no loan is taken back.

@@ -110,6 +110,16 @@ test "renders take turns at loans as large as the pool" {
   expect reports[1..].map(report => report.borrowed) == [26_955_773, 26_877_830, 26_867_304]
 }
 
+test "a faster render asks sooner, and can borrow more from the back of the line" {
+  cores: List<Core> = [
+    Core { task: :idle, budget: 16 },
+    Core { task: :render(5), budget: 10 },
+    Core { task: :render(10), budget: 10 },
+  ]
+  scenario = Scenario { bus_capacity: 100, period: 10us, total: 36, loan_size: 100, cores }
+  expect run(scenario, :sharing, 50us).map(report => report.borrowed) == [0, 0, 8 + 12 + 14 + 15]
+}
+
 test "a small donation doesn't make the front of the line the worst place" {
   donors: List<Core> = [Core { task: :idle, budget: 3000 }, Core { task: :idle, budget: 20_000 }]
   reports = share_for_a_second(donors + renders(3, budget: 40_000), loan_size: 10_000)
