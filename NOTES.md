@@ -12,16 +12,24 @@ None.
 6. A core that was paused has its whole budget in the next period, so a wrong prediction can't starve it.
 7. No core waits for ever while others borrow. A paused core with no budget gets a loan within as many periods that have a donation as there are cores.
 8. The line always holds every core exactly once.
+9. A core can always use what it booked, up to its budget, whatever the others do.
+10. If a core starts a period with less than it booked, the pool is empty, and at most one core that didn't book has borrowed.
+11. Under `booking`, playback lends nothing in a period in which it has work.
 
 ## Other rules
 - Protection is a mark that the user sets on any core, playback or not. A protected core may borrow.
 - Budgets that don't add up to the total are refused.
 - Any period from 1 µs is accepted.
-- Nothing is donated in the first period, and nothing carries over from one period to the next.
+- Nothing is donated in the first period, and no donation or loan carries over from one period to the next.
 - The cores stand in a line, at first in order of number. As each period starts, it's reordered by what each borrowed in the last, least first, and ties keep their order. Taking back a donation isn't borrowing. The line doesn't change within a period.
-- Overflows are answered in the order of the calls, and nothing is held back for a core that hasn't asked. A caller can read the line, to serve simultaneous interrupts in its order.
-- A loan is the whole loan size, or all of the pool if that's less. It comes from the lowest-numbered donor first, and from as many donors as it takes.
-- Donations are only made as a period starts, so that's when a paused core gets more. Paused cores with no budget count as having asked first, in the new line's order, even before a donor can take anything back.
+- Overflows are answered in the order of the calls, and nothing is held back for a core that hasn't asked or booked. A caller can read the line, to serve simultaneous interrupts in its order.
+- A loan that wasn't booked is the whole loan size, or all of the pool if that's less. Every loan comes from the lowest-numbered donor first, and from as many donors as it takes.
+- Donations are only made as a period starts, so that's when a paused core gets more. Loans follow at once, in the new line's order, even before a donor can take anything back: one for the first paused core with no budget, then the bookings, and then one for each other paused core with no budget that got nothing by booking.
+- A booking is any number from 0, even more than the total. It covers only the next period to start, and a later one replaces it. A core that doesn't exist is refused.
+- The booking, up to the budget, becomes the core's prediction, and later predictions follow from that. A core that was paused is predicted to need its whole budget, whatever it booked. A protected core's prediction follows its booking, though it donates nothing.
+- A core that booked more than its budget borrows exactly what its limit lacks, or all of the pool if that's less. That counts in the line and the reports. Falling short doesn't pause it.
+- The first paused core with no budget gets its one loan even if it booked less, and that loan counts toward its booking.
+- Under `booking`, every playback core books each period after the first, and no other core books. Its work is what its unfinished frames still need, counting those that arrive before the period ends. With no work it books 0. Otherwise it books its work, or its rate times the period if that's less, but at least its budget. A period that the run's end cuts short is booked as a whole one.
 - Accesses that slip past a limit come out of that period's loans, and the core gets the fewest that let it run. If the pool can't cover them, the core is paused and owes nothing later.
 - Simulated cores that overflow in the same microsecond are served in the line's order. Each gets all that it needs for that microsecond before the next is served.
 - A loan isn't taken back, however large it is. It's reported as borrowed and lent even if the period ends before it's used.
