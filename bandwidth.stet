@@ -3,7 +3,7 @@
 //
 // It never sees a single access. Its caller keeps a counter for each core, and calls it from two
 // interrupts: `start_period` from the timer, and `on_overflow` when a core wants to go past its
-// limit.
+// limit. A core that knows what it will need can `book` the next period, in place of a prediction.
 
 pub module
 
@@ -14,6 +14,9 @@ import ./line
 pub type Accesses = Int where 0 <= it < 1 << 48
 
 pub type LoanSize = Accesses where it > 0
+
+// The accesses that a core asks for ahead of a period. That may be more than any total.
+pub type Booking = Int where it >= 0
 
 // What one core is promised in each period. A protected core donates nothing, but may borrow.
 pub data Reservation { budget: Accesses, is_protected: Bool = false }
@@ -78,8 +81,12 @@ pub spec fn Account.is_new_for(self, reservation: Reservation) -> Bool {
     and not @is_paused
 }
 
-fn Account.next_period(self, count: Accesses) -> Account {
-  predicted = forecast.next(@budget, @predicted, count, @is_paused)
+fn Account.next_period(self, count: Accesses, booking: Booking?) -> Account {
+  predicted: Accesses = match booking {
+    some(booked) if not @is_paused => min(booked, @budget)
+    else => forecast.next(@budget, @predicted, count, @is_paused)
+  }
+
   fresh = Account { budget: @budget, is_protected: @is_protected, predicted }
   Account { ..fresh, pooled: fresh.donation(), was_paused: @is_paused }
 }
@@ -105,6 +112,10 @@ pub type Regulator {
   pub readonly line: List<Size>,
   spare_line: List<Size>,  // This is kept so that reordering the line allocates nothing.
 
+  // What each core has booked for the next period.
+  pub readonly bookings: List<Booking?>,
+  has_bookings: Bool = false,  // This spares a period that nobody booked the work of looking.
+
   // No core before this one has anything in the pool, so a period's loans share one search.
   first_donor: Size = 0,
 }
@@ -126,6 +137,9 @@ pub type Regulator {
   claim every core in 0..@accounts.size { @line.count_of(core) == 1 }
   claim every core in @line { core < @accounts.size }
   claim @line.size == @accounts.size and @spare_line.size == @accounts.size
+
+  claim @bookings.size == @accounts.size
+  claim @has_bookings or every booking in @bookings { booking is none }
 
   claim every pub method { @has_settings_of(old self) }
 
@@ -151,6 +165,7 @@ pub fn Regulator.new(total: Accesses, reservations: [Reservation], loan_size: Lo
       and result.accounts.size == reservations.size
       and every core, account in result.accounts { account.is_new_for(reservations[core]) }
       and every place, core in result.line { core == place }
+      and every booking in result.bookings { booking is none }
   }
 
   var accounts = List<Account>(), budgeted: i128 = 0
@@ -162,7 +177,8 @@ pub fn Regulator.new(total: Accesses, reservations: [Reservation], loan_size: Lo
 
   if budgeted != total { fail WrongTotal { total, budgeted } }
   by_number = List.filled_by(accounts.size, core => Size(core))
-  Regulator { total, loan_size, accounts, line: by_number, spare_line: by_number }
+  bookings = List<Booking?>.filled(accounts.size, none)
+  Regulator { total, loan_size, accounts, line: by_number, spare_line: by_number, bookings }
 }
 
 // The donations that haven't been borrowed or taken back.
@@ -171,6 +187,25 @@ pub fn Regulator.pool(self) -> Int {
   claim result + @accounts.sum(account => account.limit()) == @total
 
   @accounts.sum(account => account.pooled)
+}
+
+// Says how many accesses a core wants in the next period to start, in place of any earlier booking.
+pub fn Regulator.book(edit self, core: Size, accesses: Booking) {
+  require core < @accounts.size
+
+  claim every other, booking in @bookings {
+    if other == core { booking == accesses } else { booking == (old @bookings)[other] }
+  }
+
+  // Nothing changes in this period.
+  claim identical(@accounts, old @accounts) and @line == old @line
+
+  claim never panics
+  claim never allocates
+  claim terminates
+
+  @bookings[core] = accesses
+  @has_bookings = true
 }
 
 // Ends a period in which each core made `counts[core]` accesses, and starts the next. The caller
@@ -216,19 +251,32 @@ pub fn Regulator.start_period(edit self, counts: [Accesses]) {
     }
   }
 
-  // A core can repeat what it just did, up to its budget, without asking for anything back.
-  claim every core, account in @accounts { account.limit() >= min(counts[core], account.budget) }
+  // A booking covers one period. Up to the budget, it's the prediction, and the core can use it.
+  claim every booking in @bookings { booking is none }
+  claim every core, account in @accounts {
+    if (old @bookings)[core] is some(booked) {
+      account.limit() >= min(booked, account.budget)
+        and ((old @accounts)[core].is_paused or account.predicted == min(booked, account.budget))
+    }
+  }
 
-  // An idle core can't hoard its budget, since its prediction halves in each period.
+  // Any other core can repeat what it just did, up to its budget, without asking for anything back.
+  claim every core, account in @accounts {
+    if (old @bookings)[core] is none { account.limit() >= min(counts[core], account.budget) }
+  }
+
+  // An idle core that hasn't booked can't hoard its budget, since its prediction halves.
   claim every core, before in old @accounts {
-    if counts[core] == 0 and not before.is_paused {
+    if (old @bookings)[core] is none and counts[core] == 0 and not before.is_paused {
       @accounts[core].predicted <= before.predicted / 2
     }
   }
 
   // Nor can it by making a few accesses. If it used at most half, its prediction falls by a fifth.
   claim every core, before in old @accounts {
-    if counts[core] <= before.predicted / 2 and not before.is_paused {
+    if (old @bookings)[core] is none
+        and counts[core] <= before.predicted / 2
+        and not before.is_paused {
       @accounts[core].predicted <= before.predicted * 4 / 5
     }
   }
@@ -238,8 +286,16 @@ pub fn Regulator.start_period(edit self, counts: [Accesses]) {
   claim terminates
 
   line.reorder(edit @line, edit @spare_line, @accounts)
-  for core, edit account in @accounts { account = account.next_period(counts[core]) }
+  for core, edit account in @accounts {
+    account = account.next_period(counts[core], @bookings[core])
+  }
+
   @first_donor = 0
+
+  if @has_bookings {
+    @bookings.fill(none)
+    @has_bookings = false
+  }
 
   @serve_waiting_cores()
 }
@@ -287,6 +343,7 @@ pub fn Regulator.on_overflow(edit self, core: Size, count: Accesses) -> Verdict 
 
   // Predictions, and so donations, only change as a period starts, and so does the line.
   claim @has_predictions_of(old self) and @line == old @line
+  claim @bookings == old @bookings
 
   // No other core borrows, and no loan is taken back.
   claim every other, account in @accounts {

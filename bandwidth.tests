@@ -1,4 +1,6 @@
 import random
+import sim
+import tasks
 import ./plain_regulator { PlainRegulator }
 
 fn regulator_of(budgets: [Accesses], loan_size: LoanSize = 20) -> Regulator {
@@ -219,11 +221,62 @@ test "a line of any length is reordered as a stable sort would" {
   }
 }
 
+test "the latest booking is the next period's prediction, and later ones follow from it" {
+  var regulator = regulator_of([60, 40], loan_size: 10)
+  regulator.book(0, 10)
+  regulator.book(0, 45)
+  expect regulator.limits() == [60, 40]
+
+  regulator.start_period([0, 40])
+  expect regulator.limits() == [45, 40] and regulator.pool() == 15
+
+  regulator.start_period([0, 40])
+  expect regulator.limits() == [22, 40]
+}
+
+test "booking 0 donates the whole budget, and the core can still take back what's left" {
+  var regulator = regulator_of([60, 40], loan_size: 10)
+  regulator.book(0, 0)
+  regulator.start_period([60, 40])
+  expect regulator.limits() == [0, 40] and regulator.pool() == 60
+  expect not regulator.accounts[0].is_paused
+
+  expect regulator.on_overflow(1, 40) == :run(10)
+  expect regulator.on_overflow(0, 0) == :run(50)
+  regulator.start_period([20, 50])
+  expect regulator.limits() == [60, 40]
+}
+
+test "a protected core and one that was paused keep their budgets, whatever they book" {
+  reservations = [Reservation { budget: 60, is_protected: true }, Reservation { budget: 40 }]
+  var regulator = Regulator.new(100, reservations, loan_size: 10)
+  expect regulator.on_overflow(1, 40) == :pause
+  regulator.book(0, 5)
+  regulator.book(1, 5)
+  regulator.start_period([0, 40])
+  expect regulator.limits() == [60, 40] and regulator.pool() == 0
+  expect regulator.accounts.map(account => account.predicted) == [5, 40]
+}
+
+test "a core that doesn't exist can't book" {
+  sim.allow_panics(1)
+  expect tasks.isolated(() => {
+    var regulator = regulator_of([60, 40])
+    regulator.book(2, 5)
+    regulator.bookings
+  }) fails tasks.StopReport { .. }
+}
+
 type Few = Int where 0 <= it <= 40
 type CoreNumber = Int where 0 <= it < 4
 
 // `exhaust` overflows exactly at the limit, while `overflow` may be below it or past it.
-type Step = period([Few; 4]) | idle_period | exhaust(CoreNumber) | overflow(CoreNumber, Few)
+type Step =
+  | period([Few; 4])
+  | idle_period
+  | exhaust(CoreNumber)
+  | overflow(CoreNumber, Few)
+  | book(CoreNumber, Few)
 
 test "it agrees with a regulator that hands out tokens" (
   cores: [(Few, Bool); 4],
@@ -242,12 +295,17 @@ test "it agrees with a regulator that hands out tokens" (
       :idle_period => start_both(edit regulator, edit plain, [0; 4])
       :exhaust(core) => overflow_both(edit regulator, edit plain, core, plain.cores[core].tokens)
       :overflow(core, count) => overflow_both(edit regulator, edit plain, core, count)
+      :book(core, accesses) => {
+        regulator.book(core, accesses)
+        plain.cores[core].booking = accesses
+      }
     }
 
     expect regulator.grants().sum() == total and regulator.pool() == plain.pool.size
     expect regulator.line.map(core => Int(core)) == plain.line
     for core, account in regulator.accounts {
       expect account.limit() == plain.cores[core].tokens
+      expect account.predicted == plain.cores[core].predicted
       expect account.is_paused == plain.cores[core].is_paused
       expect account.pooled == plain.pool.count(donor => donor == core)
     }

@@ -13,6 +13,7 @@ pub data PlainCore {
   lent: Int = 0,
 
   borrowed_this_period: Int = 0,
+  booking: Int? = none,
 }
 
 // The pool has an item for each token in it, which is the core that donated it.
@@ -40,7 +41,11 @@ pub fn PlainRegulator.start_period(edit self, counts: [Int]) {
   for number, edit core in @cores {
     core.borrowed_this_period = 0
     used = counts[number]
-    core.predicted = if core.is_paused or used > core.predicted {
+    core.predicted = if core.is_paused {
+      core.budget
+    } else if core.booking is some(booked) {
+      min(core.budget, booked)
+    } else if used > core.predicted {
       core.budget
     } else {
       min(core.budget, (core.predicted + used * 9 / 8) / 2)
@@ -52,6 +57,8 @@ pub fn PlainRegulator.start_period(edit self, counts: [Int]) {
       @pool.push(number)
     }
   }
+
+  for edit core in @cores { core.booking = none }
 
   // Each paused core is still waiting to make an access, so it asks again.
   for number in copy @line {
