@@ -95,7 +95,7 @@ fn Account.next_period(self, count: Accesses, booking: Booking?) -> Account {
 fn Account.is_waiting(self) -> Bool { @was_paused and @budget == 0 }
 
 // Lends what's left of the core's donation, up to `most`, and returns how much that was.
-fn Account.lend(edit self, most: Size) -> Accesses {
+fn Account.lend(edit self, most: Booking) -> Accesses {
   part = min(@pooled, most)
   @pooled -= part
   @lent += part
@@ -190,6 +190,7 @@ pub fn Regulator.pool(self) -> Int {
 }
 
 // Says how many accesses a core wants in the next period to start, in place of any earlier booking.
+// As that period starts, the core donates the rest of its budget, or borrows what its budget lacks.
 pub fn Regulator.book(edit self, core: Size, accesses: Booking) {
   require core < @accounts.size
 
@@ -217,20 +218,28 @@ pub fn Regulator.start_period(edit self, counts: [Accesses]) {
   // Those that borrowed least go to the front of the line, and ties keep their order.
   claim line.is_in_order(@line, old @accounts) and line.is_stable(@line, old @line, old @accounts)
 
-  // No core gets a loan while one that's ahead of it in the new line is left paused.
-  claim @served_in_line()
+  // Only a core that booked gets a loan while one that's ahead of it in the new line is left
+  // paused.
+  claim @served_in_line(old @bookings)
 
-  // A loan is whole, unless it empties the pool.
-  claim every account in @accounts {
-    account.borrowed == 0 or account.borrowed == @loan_size or @is_pool_empty()
+  // Bookings can't take all of the pool from the paused cores.
+  claim @served_first_in_line()
+
+  // A loan that wasn't booked is whole, unless it empties the pool.
+  claim every core, account in @accounts {
+    if (old @bookings)[core] is none {
+      account.borrowed == 0 or account.borrowed == @loan_size or @is_pool_empty()
+    }
   }
 
-  // No pause or loan carries over, except that a paused core with no budget still wants a loan.
+  // No pause or loan carries over, except that a paused core with no budget still wants a loan. Any
+  // other loan is only for what a budget lacks of a booking.
   claim every core, account in @accounts {
+    booked = (old @bookings)[core] else 0
     if (old @accounts)[core].is_paused and account.budget == 0 {
-      account.borrowed <= if account.is_paused { 0 } else { @loan_size }
+      account.borrowed <= if account.is_paused { 0 } else { max(@loan_size, booked) }
     } else {
-      not account.is_paused and account.borrowed == 0
+      not account.is_paused and account.borrowed <= max(booked - account.budget, 0)
     }
   }
 
@@ -293,6 +302,8 @@ pub fn Regulator.start_period(edit self, counts: [Accesses]) {
   @first_donor = 0
 
   if @has_bookings {
+    @serve_first_waiting_core()
+    @fill_bookings()
     @bookings.fill(none)
     @has_bookings = false
   }
@@ -300,23 +311,55 @@ pub fn Regulator.start_period(edit self, counts: [Accesses]) {
   @serve_waiting_cores()
 }
 
+// One waiting core goes ahead of the bookings, so that they can't keep it paused for ever.
+fn Regulator.serve_first_waiting_core(edit self) {
+  place = @line.find_where(core => @accounts[core].is_waiting()) else return
+  _ = @borrow(@line[place], most: @loan_size)
+}
+
+fn Regulator.fill_bookings(edit self) {
+  for place in 0..@line.size {
+    core = @line[place]
+    if @bookings[core] is some(booked) and booked > @accounts[core].limit() {
+      _ = @borrow(core, most: booked - @accounts[core].limit())
+    }
+  }
+}
+
 // A paused core with no budget has already asked for a loan, so it's served as the period starts.
+// One that has borrowed by now is resumed with that alone.
 fn Regulator.serve_waiting_cores(edit self) {
-  proved require every account in @accounts { account.borrowed == 0 and not account.is_paused }
-  claim @only_made_loans(old self) and @served_in_line()
-  claim every account in @accounts { @has_served(account) }
+  proved require every account in @accounts { not account.is_paused }
+  claim @only_made_loans(old self)
+  claim every core, account in @accounts { @has_served(account, (old @accounts)[core]) }
+
+  // None gets its loan while one that's ahead of it in the line is left paused.
+  claim every later, core in @line {
+    every earlier in 0..later {
+      if @accounts[@line[earlier]].is_paused {
+        @accounts[core].borrowed == (old @accounts)[core].borrowed
+      }
+    }
+  }
+
   claim never panics
   claim terminates
 
   for place in 0..@line.size {
-    invariant every done in 0..place { @has_served(@accounts[@line[done]]) }
+    invariant every done in 0..place {
+      @has_served(@accounts[@line[done]], (old @accounts)[@line[done]])
+    }
+
     invariant every later in place..@line.size {
-      @accounts[@line[later]].borrowed == 0 and not @accounts[@line[later]].is_paused
+      @accounts[@line[later]].borrowed == (old @accounts)[@line[later]].borrowed
+        and not @accounts[@line[later]].is_paused
     }
 
     core = @line[place]
     proof line.stands_once(@line, place)
-    if @accounts[core].is_waiting() { @borrow_or_pause(core, wanted: 1) }
+    if @accounts[core].is_waiting() and @accounts[core].borrowed == 0 {
+      @borrow_or_pause(core, wanted: 1)
+    }
   }
 
   prove every core in 0..@accounts.size {
@@ -424,9 +467,28 @@ inline fn Regulator.borrow_or_pause(edit self, core: Size, wanted: Size) {
   // usual case needs no division.
   in_whole_loans = if wanted <= @loan_size { @loan_size } else { wanted.round_up(@loan_size) }
 
+  if @borrow(core, most: in_whole_loans) < wanted { @accounts[core].is_paused = true }
+}
+
+// Lends a core `most`, or all of the pool if that's less, and returns how much that was.
+inline fn Regulator.borrow(edit self, core: Size, most: Booking) -> Accesses {
+  proved require core < @accounts.size and most > 0
+
+  claim @only_made_loans(old self) and @only_affected(core, old self) and @drew_in_order(old self)
+  claim @accounts[core].is_paused == (old @accounts)[core].is_paused
+  claim every other, account in @accounts {
+    account.borrowed == (old @accounts)[other].borrowed + if other == core { result } else { 0 }
+  }
+
+  claim result == most or (result < most and @first_donor == @accounts.size)
+  claim if (old self).is_pool_empty() { result == 0 }
+  claim Account.lend.calls.size <= @accounts.size
+  claim never panics
+  claim terminates
+
   var drawn = 0
-  while drawn < in_whole_loans and @first_donor < @accounts.size {
-    invariant 0 <= drawn <= in_whole_loans and old @first_donor <= @first_donor <= @accounts.size
+  while drawn < most and @first_donor < @accounts.size {
+    invariant 0 <= drawn <= most and old @first_donor <= @first_donor <= @accounts.size
     invariant @accounts.sum(account => account.lent)
       == (old @accounts).sum(account => account.lent) + drawn
     invariant @accounts.sum(account => account.grant()) + drawn == @total
@@ -441,17 +503,17 @@ inline fn Regulator.borrow_or_pause(edit self, core: Size, wanted: Size) {
 
     invariant if (old self).is_pool_empty() { drawn == 0 }
     invariant Account.lend.calls.size
-      <= @first_donor + Int(drawn == in_whole_loans and @first_donor < @accounts.size)
-    decreases (@accounts.size - @first_donor, in_whole_loans - drawn)
+      <= @first_donor + Int(drawn == most and @first_donor < @accounts.size)
+    decreases (@accounts.size - @first_donor, most - drawn)
 
-    drawn += @accounts[@first_donor].lend(most: in_whole_loans - drawn)
+    drawn += @accounts[@first_donor].lend(most: most - drawn)
     if @accounts[@first_donor].pooled == 0 { @first_donor += 1 }
   }
 
   prove @accounts[core].grant() + drawn <= @total
   prove @accounts[core].borrowed + drawn <= @total
   @accounts[core].borrowed += drawn
-  if drawn < wanted { @accounts[core].is_paused = true }
+  drawn
 }
 
 pub spec fn Regulator.is_pool_empty(self) -> Bool {
@@ -460,18 +522,25 @@ pub spec fn Regulator.is_pool_empty(self) -> Bool {
 
 // Whether the cores and the line are as they were, apart from pauses and loans out of the pool.
 spec fn Regulator.only_made_loans(self, before: Regulator) -> Bool {
-  @has_settings_of(before) and @line == before.line and every core, account in @accounts {
-    earlier = before.accounts[core]
-    account.predicted == earlier.predicted
-      and account.was_paused == earlier.was_paused
-      and account.pooled + account.lent == earlier.pooled + earlier.lent
-      and account.pooled <= earlier.pooled
-  }
+  @has_settings_of(before)
+    and @line == before.line
+    and @bookings == before.bookings
+    and every core, account in @accounts {
+      earlier = before.accounts[core]
+      account.predicted == earlier.predicted
+        and account.was_paused == earlier.was_paused
+        and account.pooled + account.lent == earlier.pooled + earlier.lent
+        and account.pooled <= earlier.pooled
+    }
 }
 
-// Whether a waiting core has one loan or is still paused, and any other core has neither.
-spec fn Regulator.has_served(self, account: Account) -> Bool {
-  if not account.is_waiting() { return account.borrowed == 0 and not account.is_paused }
+// Whether a waiting core that had nothing `before` has one loan or is still paused, and any other
+// core is running with what it had.
+spec fn Regulator.has_served(self, account: Account, before: Account) -> Bool {
+  if not account.is_waiting() or before.borrowed > 0 {
+    return account.borrowed == before.borrowed and not account.is_paused
+  }
+
   account.is_paused == (account.borrowed == 0)
     and (account.borrowed == @loan_size or (account.borrowed < @loan_size and @is_pool_empty()))
 }
@@ -485,11 +554,13 @@ pub spec fn Regulator.drew_in_order(self, before: Regulator) -> Bool {
   }
 }
 
-// Whether no core that's behind a paused one in the line has borrowed.
-pub spec fn Regulator.served_in_line(self) -> Bool {
-  every later, core in @line {
+// Whether no core that's behind a paused one in the line has borrowed without a booking.
+pub spec fn Regulator.served_in_line(self, bookings: [Booking?]) -> Bool {
+  bookings.size == @accounts.size and every later, core in @line {
     every earlier in 0..later {
-      if @accounts[@line[earlier]].is_paused { @accounts[core].borrowed == 0 }
+      if @accounts[@line[earlier]].is_paused and bookings[core] is none {
+        @accounts[core].borrowed == 0
+      }
     }
   }
 }
@@ -508,6 +579,15 @@ pub spec fn Regulator.got_whole_loans(self, core: Size, before: Regulator) -> Bo
   require core < @accounts.size and @accounts.size == before.accounts.size
 
   (@accounts[core].borrowed - before.accounts[core].borrowed) % @loan_size == 0 or @is_pool_empty()
+}
+
+// Whether a core is only left paused if nothing was donated, or one that's ahead of it has a loan.
+pub spec fn Regulator.served_first_in_line(self) -> Bool {
+  every place, core in @line {
+    if @accounts[core].is_paused and @accounts.any(account => account.pooled + account.lent > 0) {
+      any ahead in 0..place { @accounts[@line[ahead]].borrowed > 0 }
+    }
+  }
 }
 
 pub spec fn Regulator.has_predictions_of(self, other: Regulator) -> Bool {

@@ -258,6 +258,61 @@ test "a protected core and one that was paused keep their budgets, whatever they
   expect regulator.accounts.map(account => account.predicted) == [5, 40]
 }
 
+fn Regulator.book_all(edit self, bookings: [Booking]) {
+  for core, accesses in bookings { @book(core, accesses) }
+}
+
+fn Regulator.pauses(self) -> List<Bool> { @accounts.map(account => account.is_paused) }
+
+test "bookings over the budget are filled exactly, in the line's order, until the pool is empty" {
+  var regulator = regulator_of([10, 10, 50], loan_size: 10)
+  regulator.book_all([33, 40, 14])
+  regulator.start_period([10, 10, 0])
+  expect regulator.limits() == [33, 23, 14] and regulator.pauses() == [false, false, false]
+
+  regulator.book_all([33, 40, 14])
+  regulator.start_period([33, 23, 14])
+  expect regulator.line == [2, 1, 0] and regulator.limits() == [16, 40, 14]
+}
+
+// Cores 2 and 3 have no budget and are paused, and core 1 will donate all of its 40.
+fn with_two_waiting() -> Regulator {
+  var regulator = regulator_of([20, 40, 0, 0], loan_size: 10)
+  for core in [2, 3] { regulator.run_until_paused(core) }
+  regulator.book(1, 0)
+  regulator
+}
+
+test "bookings are filled after the first paused core with no budget, and before the others" {
+  (booked, limits) = each((45, [45, 0, 10, 5]), (60, [50, 0, 10, 0]))
+  var regulator = with_two_waiting()
+  regulator.book(0, booked)
+  regulator.start_period([20, 0, 0, 0])
+  expect regulator.accounts.map(account => account.limit()) == limits
+  expect regulator.pauses() == [false, false, false, booked == 60]
+}
+
+test "the first paused core's loan counts toward its booking, and the next gets only its booking" {
+  (booked, limits) = each((0, [10, 10]), (3, [10, 3]), (14, [14, 14]), (40, [40, 0]))
+  var regulator = with_two_waiting()
+  regulator.book_all([20, 0, booked, booked])
+  regulator.start_period([20, 0, 0, 0])
+  expect regulator.accounts[2..].map(account => account.limit()) == limits
+  expect regulator.pauses() == [false, false, false, booked == 40]
+}
+
+test "a booking of any size takes the pool, lowest donor first, and it isn't taken back" {
+  var regulator = regulator_of([6, 40, 0], loan_size: 10)
+  regulator.book(2, 4)
+  regulator.start_period([0, 0, 0])
+  expect regulator.lent() == [3, 1, 0]
+
+  regulator.book_all([0, 0, each(47, 1 << 48, Int.max_value())])
+  regulator.start_period([0, 0, 0])
+  expect regulator.limits() == [0, 0, 46]
+  expect regulator.on_overflow(1, 0) == :pause and regulator.limits() == [0, 0, 46]
+}
+
 test "a core that doesn't exist can't book" {
   sim.allow_panics(1)
   expect tasks.isolated(() => {

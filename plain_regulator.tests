@@ -58,15 +58,32 @@ pub fn PlainRegulator.start_period(edit self, counts: [Int]) {
     }
   }
 
-  for edit core in @cores { core.booking = none }
+  // Each paused core is still waiting to make an access, so it asks again. Of those with no budget,
+  // the first asks before the bookings are filled.
+  first = @line.filter(number => @cores[number].is_paused and @cores[number].budget == 0).first()
+  if first is some(number) { @ask_again(number) }
 
-  // Each paused core is still waiting to make an access, so it asks again.
   for number in copy @line {
-    if @cores[number].is_paused {
-      @cores[number].is_paused = false
-      _ = @allows(number, count: 0)
-    }
+    booked = @cores[number].booking.take() else continue
+    while @cores[number].tokens < booked and not @pool.is_empty() { @borrow_token(number) }
   }
+
+  for number in copy @line {
+    if @cores[number].is_paused { @ask_again(number) }
+  }
+}
+
+fn PlainRegulator.ask_again(edit self, number: Int) {
+  @cores[number].is_paused = false
+  _ = @allows(number, count: 0)
+}
+
+fn PlainRegulator.borrow_token(edit self, number: Int) {
+  donor = @pool.remove(0)
+  @cores[number].tokens += 1
+  @cores[number].borrowed += 1
+  @cores[number].borrowed_this_period += 1
+  @cores[donor].lent += 1
 }
 
 // Whether a core that has made `count` accesses may make another.
@@ -76,13 +93,7 @@ pub fn PlainRegulator.allows(edit self, number: Int, count: Int) -> Bool {
       @cores[number].tokens += @pool.count(donor => donor == number)
       @pool.retain(donor => donor != number)
     } else if not @pool.is_empty() {
-      for _ in 0..min(@loan_size, @pool.size) {
-        donor = @pool.remove(0)
-        @cores[number].tokens += 1
-        @cores[number].borrowed += 1
-        @cores[number].borrowed_this_period += 1
-        @cores[donor].lent += 1
-      }
+      for _ in 0..min(@loan_size, @pool.size) { @borrow_token(number) }
     } else {
       @cores[number].is_paused = true
     }

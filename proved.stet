@@ -1,8 +1,8 @@
 // Rules that take several calls of the regulator to state. Nothing but tests calls these functions.
-import ./bandwidth { Accesses, Account, Regulator }
+import ./bandwidth { Accesses, Account, Booking, Regulator }
 import ./line { borrowed_by, is_in_order, is_stable, tied_at }
 
-pub type Call = start_period(List<Accesses>) | on_overflow(Size, Accesses)
+pub type Call = start_period(List<Accesses>) | on_overflow(Size, Accesses) | book(Size, Booking)
 
 // Makes the calls until a paused core with no budget gets a loan, and counts the periods that had a
 // donation and left it paused.
@@ -25,6 +25,7 @@ pub fn periods_passed_over(edit regulator: Regulator, core: Size, calls: [Call])
 
     spec before = regulator
     match call {
+      :book(other, accesses) => regulator.book(other, accesses)
       :on_overflow(other, count) => {
         _ = regulator.on_overflow(other, count)
         proof borrowing_only_helps(core, regulator.line, regulator.accounts, before.accounts)
@@ -86,9 +87,9 @@ proof fn keeps_place_in_tie(core: Size, line: [Size], accounts: [Account]) {
   prove ahead.size == next_place(core, line, accounts)
 }
 
-// If a core is left paused, all that was donated has gone to cores that are ahead of it.
+// If a core is left paused, some of what was donated has gone to a core that's ahead of it.
 proof fn is_behind_a_borrower(core: Size, regulator: Regulator) {
-  require core < regulator.accounts.size and regulator.served_in_line()
+  require core < regulator.accounts.size and regulator.served_first_in_line()
   require regulator.accounts[core].is_paused and regulator.accounts[core].borrowed == 0
   require any account in regulator.accounts { account.pooled + account.lent > 0 }
   claim next_place(core, regulator.line, regulator.accounts) < place_of(core, regulator.line)

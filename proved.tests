@@ -16,3 +16,19 @@ test "when the pool holds one loan, each paused core waits a period for each tha
   expect periods_passed_over(edit regulator, core, calls) == core - 1
   expect regulator.accounts[core].borrowed == 10
 }
+
+test "a core that books the whole pool in every period can't keep the paused cores waiting" {
+  budgets: List<Accesses> = [20, 1, 0, 0, 0]
+  var regulator = Regulator.new(21, budgets.map(budget => Reservation { budget }), loan_size: 5)
+
+  var calls = List<Call>()
+  for _ in 0..10 {
+    for core in 2..5 { calls.push(:on_overflow(core, 21)) }
+    calls.extend([:book(0, 0), :book(1, 1000), :start_period([0, 1, 0, 0, 0])])
+  }
+
+  core = each(2..5)
+  expect regulator.on_overflow(core, 0) == :pause
+  expect periods_passed_over(edit regulator, core, calls) == core - 2
+  expect regulator.accounts[core].borrowed == 5 and regulator.accounts[1].borrowed == 15
+}
