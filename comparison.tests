@@ -25,6 +25,7 @@ test "the gain counts the renders and not playback" {
 
 // The bus has room for them all. In the second period the idle cores donate half of their budgets,
 // and the renders borrow 10 and the other 6. Playback needs 8 accesses a period, and falls behind.
+// If it books the 10 that it then needs, it borrows 4 first, and the renders borrow 10 and 2.
 fn two_renders_and_two_donors() -> Scenario {
   frames = Playback { rate: 2, frame_interval: 5us, frame_sizes: [4] }
   cores: List<Core> = [
@@ -39,7 +40,8 @@ fn two_renders_and_two_donors() -> Scenario {
 
 test "the gain counts every render, protected or not" {
   results = compare(two_renders_and_two_donors(), 20us)
-  expect Policy.all.map(policy => results.render_accesses(policy)) == [40 + 60, 8 + 18, 18 + 24]
+  expect Policy.all.map(policy => results.render_accesses(policy))
+    == [40 + 60, 8 + 18, 18 + 24, 18 + 20]
   expect results.render_gain() == 10 + 6
 }
 
@@ -49,6 +51,7 @@ test "each number is printed in its own row and column" {
     unregulated     3       4     0    0.000 ms     0.000 ms
     fixed           3       3     2    0.001 ms     0.004 ms
     sharing         3       3     2    0.001 ms     0.004 ms
+    booking         3       4     1    0.001 ms     0.004 ms
 
     policy       core  accesses  borrowed  lent  overflows    paused
     unregulated     0        40         0     0          0  0.000 ms
@@ -66,6 +69,11 @@ test "each number is printed in its own row and column" {
     sharing         2        24         6     0          3  0.010 ms
     sharing         3        12         0     0          2  0.007 ms
     sharing         4         0         0    10          0  0.000 ms
+    booking         0        18        10     0          3  0.009 ms
+    booking         1         0         0     6          0  0.000 ms
+    booking         2        20         2     0          3  0.012 ms
+    booking         3        16         4     0          1  0.003 ms
+    booking         4         0         0    10          0  0.000 ms
 
     With sharing, the renders made 16 more accesses than with fixed budgets (61.5%).
     """
@@ -88,6 +96,8 @@ test "the table shows each playback, and what lending cost the one that isn't pr
     "fixed           1       2     0    0.000 ms     0.000 ms",
     "sharing         0       2     0    0.001 ms     0.003 ms",
     "sharing         1       2     0    0.000 ms     0.000 ms",
+    "booking         0       2     0    0.000 ms     0.000 ms",
+    "booking         1       2     0    0.000 ms     0.000 ms",
   ]
 }
 
@@ -112,6 +122,7 @@ test "starved cores show no mean delay and no percentage" {
     unregulated     0       2     0    0.000 ms     0.000 ms
     fixed           0       0     2           -     1.995 ms
     sharing         0       0     2           -     1.995 ms
+    booking         0       0     2           -     1.995 ms
 
     policy       core  accesses  borrowed  lent  overflows    paused
     unregulated     0        10         0     0          0  0.000 ms
@@ -120,6 +131,8 @@ test "starved cores show no mean delay and no percentage" {
     fixed           1         0         0     0          1  1.999 ms
     sharing         0         0         0     0          1  1.999 ms
     sharing         1         0         0     0          1  1.999 ms
+    booking         0         0         0     0          1  1.999 ms
+    booking         1         0         0     0          1  1.999 ms
 
     With sharing, the renders made 0 more accesses than with fixed budgets.
     """

@@ -201,7 +201,13 @@ pub fn Machine.run_unregulated(edit self, end: Int) {
 
 // Whether a core's totals show that it kept the rules, in the period that it began as `before` and
 // with `account`. Its account for the next period is `next`.
-spec fn Cpu.kept_rules(self, before: Cpu, account: Account, next: Account) -> Bool {
+spec fn Cpu.kept_rules(
+  self,
+  before: Cpu,
+  account: Account,
+  next: Account,
+  is_booking: Bool,
+) -> Bool {
   made = @totals.accesses - before.totals.accesses
   lent = @totals.lent - before.totals.lent
   grant = account.budget - lent + (@totals.borrowed - before.totals.borrowed)
@@ -209,10 +215,12 @@ spec fn Cpu.kept_rules(self, before: Cpu, account: Account, next: Account) -> Bo
   0 <= lent <= account.budget - account.predicted
     and 0 <= made <= grant
     and (if @is_paused { made == grant and next.limit() >= account.budget })
-    and next.limit() >= min(made, account.budget)
+    and ((is_booking and @work is :playback(_)) or next.limit() >= min(made, account.budget))
 }
 
-pub fn Machine.run_period(edit self, end: Int) {
+// Runs until `end`, and starts the next period. Given `book_until`, playback books that period
+// first.
+pub fn Machine.run_period(edit self, end: Int, book_until: Int?) {
   proved require @is_between_periods() and @now <= end
   claim @is_between_periods() and @now == end
   claim @regulator.has_settings_of(old @regulator)
@@ -220,7 +228,12 @@ pub fn Machine.run_period(edit self, end: Int) {
   // Each core lends only its predicted leftovers, and stays within its grant. One that's paused has
   // used all of that, and has its whole budget in the next period.
   claim every core, cpu in @cpus {
-    cpu.kept_rules((old @cpus)[core], (old @regulator).accounts[core], @regulator.accounts[core])
+    cpu.kept_rules(
+      (old @cpus)[core],
+      (old @regulator).accounts[core],
+      @regulator.accounts[core],
+      is_booking: book_until is not none,
+    )
   }
 
   // Together, the cores make no more accesses in a period than the total.
@@ -270,7 +283,16 @@ pub fn Machine.run_period(edit self, end: Int) {
   }
 
   proof accesses_add_up(@cpus, old @cpus, @regulator.accounts)
+  if book_until is some(next_end) { book_playback(edit @regulator, @cpus, end, next_end) }
   @regulator.start_period(@counts)
+}
+
+fn book_playback(edit regulator: Regulator, cpus: [Cpu], start: Int, end: Int) {
+  for core, cpu in cpus {
+    if cpu.work is :playback(player) {
+      regulator.book(core, player.booking(start, end, regulator.accounts[core].budget))
+    }
+  }
 }
 
 proof fn accesses_add_up(cpus: [Cpu], before: [Cpu], accounts: [Account]) {

@@ -29,6 +29,13 @@ fn run_cpus(scenario: Scenario, policy: Policy, end: Int) -> List<PlainCpu> {
   var counts = List.filled(cpus.size, 0)
   for now in 0..end {
     if now > 0 and now % scenario.period.micros() == 0 {
+      if policy is :booking {
+        for core, cpu in cpus {
+          regulator.cores[core].booking =
+            cpu.booking(now, scenario.period.micros(), scenario.cores[core].budget)
+        }
+      }
+
       regulator.start_period(counts)
       counts.fill(0)
     }
@@ -72,6 +79,15 @@ fn PlainCpu.receive_frame(edit self, now: Int) {
     frame = now / playback.frame_interval.micros()
     @queue.push(playback.frame_sizes[frame % playback.frame_sizes.size])
   }
+}
+
+// Looks ahead by receiving the whole period's frames on a copy of the core.
+fn PlainCpu.booking(self, now: Int, period: Int, budget: Int) -> Int? {
+  :playback(playback) = @task else return none
+  var ahead = copy self
+  for moment in now..now + period { ahead.receive_frame(moment) }
+  work = ahead.queue.sum()
+  if work == 0 { 0 } else { max(budget, min(work, playback.rate * period)) }
 }
 
 fn PlainCpu.rate(self) -> Int {

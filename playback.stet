@@ -1,5 +1,5 @@
 // Playback's frames, and how long each is delayed. Times are microseconds since the run began.
-import ./bandwidth { Accesses }
+import ./bandwidth { Accesses, Booking }
 import ./bus { Rate }
 
 pub type Interval = Duration where it > 0s
@@ -23,6 +23,9 @@ pub type Player {
   pub readonly playback: Playback,
   rate_alone: Rate,
 
+  // The sum of each prefix of the frame sizes, so that a backlog of any length is added up at once.
+  running_totals: List<i128>,
+
   // These describe the oldest unfinished frame.
   pub readonly arrives_at: Int = 0,
   pub readonly accesses_left: Accesses = 0,
@@ -35,7 +38,13 @@ pub type Player {
 }
 
 pub fn Player.new(take playback: Playback, capacity: Rate) -> Player {
-  var player = Player { rate_alone: min(playback.rate, capacity), playback }
+  var running_totals: List<i128> = [0], total: i128 = 0
+  for size in playback.frame_sizes {
+    total += size
+    running_totals.push(total)
+  }
+
+  var player = Player { rate_alone: min(playback.rate, capacity), running_totals, playback }
   player.load_frame()
   player
 }
@@ -59,6 +68,27 @@ pub fn Player.advance(edit self, accesses: Accesses, now: Int) {
   @finished += 1
   if now > @arrives_at + @playback.frame_interval.micros() { @finished_late += 1 }
   @load_frame()
+}
+
+// What to book for the period from `start` to `end`, on a core that has this budget.
+pub fn Player.booking(self, start: Int, end: Int, budget: Accesses) -> Booking {
+  // Playback keeps its whole budget while it has work, and none of it otherwise.
+  claim if @arrives_at < end { result >= budget } else { result == 0 }
+
+  if @arrives_at >= end { return 0 }
+  usable = @playback.rate * (end - start)
+  max(Int(min(@work_before(end), usable)), budget)
+}
+
+// What the unfinished frames that arrive before `end` still need, given that there is one.
+fn Player.work_before(self, end: Int) -> i128 {
+  arrived = end.ceil_div(@playback.frame_interval.micros())
+  @size_of_first(arrived) - @size_of_first(@finished + 1) + @accesses_left
+}
+
+fn Player.size_of_first(self, frames: Size) -> i128 {
+  pattern = @playback.frame_sizes.size
+  @running_totals[pattern] * (frames / pattern) + @running_totals[frames % pattern]
 }
 
 pub fn Player.report(self, now: Int) -> FrameReport {

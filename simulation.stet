@@ -29,8 +29,9 @@ pub data Scenario {
   cores: List<Core>,
 }
 
-// `fixed` enforces the budgets and lends nothing.
-pub type Policy = unregulated | fixed | sharing
+// `fixed` enforces the budgets and lends nothing. `booking` is sharing, with every playback core
+// booking each period after the first.
+pub type Policy = unregulated | fixed | sharing | booking
 
 // One core's totals for a whole run.
 pub data CoreReport {
@@ -83,7 +84,13 @@ pub fn run(scenario: Scenario, policy: Policy, time: RunTime) -> List<CoreReport
       invariant done <= periods and simulated.now == min(done * scenario.period.micros(), end)
       invariant simulated.is_within_grants(done)
 
-      simulated.run_period(min(simulated.now + scenario.period.micros(), end))
+      // A period that the run's end cuts short is booked as a whole one.
+      next_start = min(simulated.now + scenario.period.micros(), end)
+      is_booked = policy is :booking and next_start < end
+      simulated.run_period(
+        next_start,
+        book_until: if is_booked { next_start + scenario.period.micros() } else { none },
+      )
       spec done += 1
     }
   }

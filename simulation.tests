@@ -126,6 +126,62 @@ test "a small donation doesn't make the front of the line the worst place" {
   expect reports[2..].map(report => report.borrowed) == [7_655_182, 7_653_111, 7_645_719]
 }
 
+// A frame of 45 arrives every 25 microseconds, and playback's budget is only 30 for every 10.
+fn short_budget() -> Scenario {
+  frames = Playback { rate: 5, frame_interval: 25us, frame_sizes: [45] }
+  cores: List<Core> = [
+    Core { task: :playback(frames), budget: 30 },
+    Core { task: :idle, budget: 40 },
+    Core { task: :render(10), budget: 10 },
+  ]
+
+  Scenario { bus_capacity: 100, period: 10us, total: 80, loan_size: 100, cores }
+}
+
+test "playback borrows for the frames that it books, and lends its budget between them" {
+  reports = run(short_budget(), :booking, 60us)
+  expect reports[0] is CoreReport { borrowed: 30, lent: 30, .. }
+    and reports[0].frames?.finished == 3
+  expect reports[2] is CoreReport { accesses: 222, borrowed: 162, .. }
+}
+
+test "a period that the run's end cuts short is booked as a whole one" {
+  // The frame that arrives at 25 is booked, although the run is over by then.
+  expect run(short_budget(), :booking, 21us)[0] is CoreReport { borrowed: 15, lent: 0, .. }
+}
+
+fn workstation(cores: [Core]) -> Scenario {
+  total = cores.sum(core => core.budget)
+  Scenario { bus_capacity: 400, period: 1ms, total, loan_size: 10_000, cores }
+}
+
+test "booking has the delays of fixed budgets, and still speeds up the renders" {
+  (budget, policy, late, worst_delay, rendered) = each(
+    (40_000, Policy.fixed, 0, 6084us, 1_200_000_000),
+    (40_000, Policy.sharing, 0, 7708us, 2_005_173_561),
+    (40_000, Policy.booking, 0, 6084us, 1_958_250_000),
+    (83_333, Policy.fixed, 0, 17_624us, 2_499_990_000),
+    (83_333, Policy.sharing, 120, 29_989us, 3_336_633_248),
+    (83_333, Policy.booking, 0, 17_624us, 2_957_790_000),
+  )
+
+  reports = run(workstation([workstation_playback()] + renders(3, budget)), policy, 10s)
+  expect reports[0].frames?.late == late and reports[0].frames?.worst_delay == worst_delay
+  expect reports[1..].sum(report => report.accesses) == rendered
+}
+
+test "playback that needs more than its budget only beats the renders to the pool by booking" {
+  player = Core { ..workstation_playback(), budget: 60_000 }
+  scenario = workstation([player, Core { task: :idle, budget: 90_000 }] + renders(3, 40_000))
+  expect run(scenario, :fixed, 10s)[0].frames?.late == 120
+  expect run(scenario, :sharing, 10s)[0].frames?.late == 120
+
+  reports = run(scenario, :booking, 10s)
+  expect reports[0].frames?.late == 0 and reports[0].frames?.worst_delay == 6633us
+  expect reports[0] is CoreReport { borrowed: 425_382_799, lent: 301_740_000, .. }
+  expect reports[2..].sum(report => report.accesses) == 1_976_177_210
+}
+
 type Small = Int where 1 <= it <= 30
 type SampleTask = idle | render(Small) | playback(Small, Small, [Small; 3])
 data SampleCore { task: SampleTask, budget: u8, is_protected: Bool }
@@ -258,7 +314,8 @@ test "a period and a frame interval can be as long as any Duration" {
     cores: [Core { task: :playback(frames), budget: 5 }],
   }
 
-  expect run(scenario, :sharing, 1h)[0].frames is some(FrameReport { finished: 1, late: 0, .. })
+  expect run(scenario, each(:sharing, :booking), 1h)[0].frames
+    is some(FrameReport { finished: 1, late: 0, .. })
 }
 
 test "a pause that outlasts the longest jump is counted in full" {
