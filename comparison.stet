@@ -1,4 +1,4 @@
-// Runs one scenario under each policy, to show playback's delays and what sharing gained.
+// Runs one scenario under each policy, to show playback's delays and what the renders gained.
 
 pub module
 
@@ -56,11 +56,15 @@ pub fn Comparison.render_accesses(self, policy: Policy) -> Int {
   @render_cores.sum(core => @reports(policy)[core].accesses)
 }
 
-// How many more accesses the renders made with sharing than with fixed budgets.
-pub fn Comparison.render_gain(self) -> Int { @render_accesses(:sharing) - @render_accesses(:fixed) }
+// How many more accesses the renders made under a policy than with fixed budgets.
+pub fn Comparison.render_gain(self, policy: Policy = :sharing) -> Int {
+  @render_accesses(policy) - @render_accesses(:fixed)
+}
 
 pub Comparison is Shown {
-  fn text(self) -> Text { "{@frame_table()}\n{@core_table()}\n{@gain_sentence()}" }
+  fn text(self) -> Text {
+    "{@frame_table()}\n{@core_table()}\n{@gain_sentence(:sharing)}\n{@gain_sentence(:booking)}"
+  }
 }
 
 fn Comparison.frame_table(self) -> Text {
@@ -104,11 +108,11 @@ fn Comparison.core_table(self) -> Text {
   format_rows(rows)
 }
 
-fn Comparison.gain_sentence(self) -> Text {
-  gain = @render_gain()
+fn Comparison.gain_sentence(self, policy: Policy) -> Text {
+  gain = @render_gain(policy)
   baseline = @render_accesses(:fixed)
   direction = if gain < 0 { "fewer" } else { "more" }
-  var sentence = "With sharing, the renders made {gain.abs().with_commas()} {direction} accesses than with fixed budgets"
+  var sentence = "With {policy.name}, the renders made {gain.abs().with_commas()} {direction} accesses than with fixed budgets"
   if baseline > 0 {
     sentence.add(" ({(100.0 * F64(gain) / F64(baseline)).to_fixed(1)}%)")
   }

@@ -20,7 +20,13 @@ test "the gain counts the renders and not playback" {
   // Playback lends nothing, then 20 and then 30.
   results = compare(scenario, 30us)
   expect results.render_accesses(:fixed) == 75 and results.render_gain() == 50
-  expect "{results}".ends_with("made 50 more accesses than with fixed budgets (66.7%).")
+
+  // If it books, it has no work after the first period, and lends all of its 40 in the other two.
+  expect results.render_gain(:booking) == 80
+  expect "{results}".lines().last_items(2) == [
+    "With sharing, the renders made 50 more accesses than with fixed budgets (66.7%).",
+    "With booking, the renders made 80 more accesses than with fixed budgets (106.7%).",
+  ]
 }
 
 // The bus has room for them all. In the second period the idle cores donate half of their budgets,
@@ -42,7 +48,7 @@ test "the gain counts every render, protected or not" {
   results = compare(two_renders_and_two_donors(), 20us)
   expect Policy.all.map(policy => results.render_accesses(policy))
     == [40 + 60, 8 + 18, 18 + 24, 18 + 20]
-  expect results.render_gain() == 10 + 6
+  expect results.render_gain() == 10 + 6 and results.render_gain(:booking) == 10 + 2
 }
 
 test "each number is printed in its own row and column" {
@@ -76,6 +82,7 @@ test "each number is printed in its own row and column" {
     booking         4         0         0    10          0  0.000 ms
 
     With sharing, the renders made 16 more accesses than with fixed budgets (61.5%).
+    With booking, the renders made 12 more accesses than with fixed budgets (46.2%).
     """
 }
 
@@ -108,9 +115,10 @@ test "sharing can cost the renders, if the total is more than the bus can carry"
     Core { task: :render(10), budget: 100 },
     Core { task: :idle, budget: 100 },
   ])
-  expect "{compare(scenario, 20us)}".ends_with(
-    "made 50 fewer accesses than with fixed budgets (-25.6%)."
-  )
+  expect "{compare(scenario, 20us)}".lines().last_items(2) == [
+    "With sharing, the renders made 50 fewer accesses than with fixed budgets (-25.6%).",
+    "With booking, the renders made 50 fewer accesses than with fixed budgets (-25.6%).",
+  ]
 }
 
 test "starved cores show no mean delay and no percentage" {
@@ -135,6 +143,7 @@ test "starved cores show no mean delay and no percentage" {
     booking         1         0         0     0          1  1.999 ms
 
     With sharing, the renders made 0 more accesses than with fixed budgets.
+    With booking, the renders made 0 more accesses than with fixed budgets.
     """
 }
 
