@@ -1,7 +1,7 @@
 // Times the regulator's two handlers alone, and then whole simulations.
 import bandwidth { Accesses, Regulator, Reservation }
 import random
-import bandwidth/simulation { Core, Playback, RunTime, Scenario }
+import bandwidth/simulation { Core, Playback, Policy, RunTime, Scenario }
 
 // Half of the cores are idle, and the others borrow until they're paused.
 fn time_handlers(cores: Size, periods: Size) {
@@ -49,8 +49,26 @@ fn time_shuffled_line(cores: Size, periods: Size) {
   Console.print("{cores} cores: the timer takes {nanoseconds.to_fixed(0)} ns a core, if all move")
 }
 
+// Half of the cores book 0, and the others book twice their budgets.
+fn time_bookings(cores: Size, periods: Size) {
+  reservations = List.filled(cores, Reservation { budget: 50_000 })
+  var regulator = Regulator.new(cores * 50_000, reservations, loan_size: 10_000)
+  counts = List.filled(cores, Accesses(0))
+
+  start = Clock.monotonic()
+  for _ in 0..periods {
+    for core in 0..cores { regulator.book(core, core % 2 * 100_000) }
+    regulator.start_period(counts)
+  }
+
+  nanoseconds = 1e9 * (Clock.monotonic() - start).float_seconds() / F64(periods * cores)
+  Console.print(
+    "{cores} cores: {nanoseconds.to_fixed(1)} ns a booking, with its share of the timer"
+  )
+}
+
 // Every fourth core plays back, and the rest render at different rates.
-fn time_simulation(core_count: Size, time: RunTime) {
+fn time_simulation(core_count: Size, policy: Policy, time: RunTime) {
   shot = Playback { rate: 150, frame_interval: 1s / 24, frame_sizes: [3_200_000, 2_000_000] }
   cores = List.filled_by(core_count, core => {
     if core % 4 == 0 { return Core { task: :playback(shot), budget: 150_000 } }
@@ -67,10 +85,10 @@ fn time_simulation(core_count: Size, time: RunTime) {
   }
 
   start = Clock.monotonic()
-  accesses = simulation.run(scenario, :sharing, time).sum(report => report.accesses)
+  accesses = simulation.run(scenario, policy, time).sum(report => report.accesses)
   elapsed = Clock.monotonic() - start
   Console.print(
-    "{core_count} cores: simulated {time} ({accesses.with_commas()} accesses) in {elapsed}"
+    "{core_count} cores: simulated {time} of {policy.name} ({accesses.with_commas()} accesses) in {elapsed}"
   )
 }
 
@@ -80,6 +98,9 @@ fn main() {
   time_shuffled_line(256, periods: 10_000)
   time_shuffled_line(4096, periods: 1000)
   time_shuffled_line(65_536, periods: 50)
-  time_simulation(4, 1h)
-  time_simulation(64, 1m)
+  time_bookings(4096, periods: 10_000)
+  for policy in [Policy.sharing, Policy.booking] {
+    time_simulation(4, policy, 1h)
+    time_simulation(64, policy, 1m)
+  }
 }
