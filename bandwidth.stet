@@ -225,6 +225,12 @@ pub fn Regulator.start_period(edit self, counts: [Accesses]) {
   // Bookings can't take all of the pool from the paused cores.
   claim @served_first_in_line()
 
+  // A booking only falls short if the pool is empty, and at most one core has borrowed without one.
+  claim @honored(old @bookings)
+
+  // Bookings are filled in the new line's order.
+  claim @filled_in_line(old @bookings)
+
   // A loan that wasn't booked is whole, unless it empties the pool.
   claim every core, account in @accounts {
     if (old @bookings)[core] is none {
@@ -301,6 +307,33 @@ pub fn Regulator.start_period(edit self, counts: [Accesses]) {
 
   @first_donor = 0
 
+  @make_opening_loans()
+}
+
+// Makes the loans that are due as a period starts, which uses up the bookings.
+fn Regulator.make_opening_loans(edit self) {
+  proved require every account in @accounts { account.borrowed == 0 and not account.is_paused }
+  claim @only_made_loans(old self) and every booking in @bookings { booking is none }
+  claim @served_in_line(old @bookings) and @served_first_in_line()
+  claim @honored(old @bookings) and @filled_in_line(old @bookings)
+  claim every core, account in @accounts {
+    if (old @bookings)[core] is none {
+      account.borrowed == 0 or account.borrowed == @loan_size or @is_pool_empty()
+    }
+  }
+
+  claim every core, account in @accounts {
+    booked = (old @bookings)[core] else 0
+    if account.is_waiting() {
+      account.is_paused == (account.borrowed == 0) and account.borrowed <= max(@loan_size, booked)
+    } else {
+      not account.is_paused and account.borrowed <= max(booked - (old @accounts)[core].limit(), 0)
+    }
+  }
+
+  claim never panics
+  claim terminates
+
   if @has_bookings {
     @serve_first_waiting_core()
     @fill_bookings()
@@ -313,16 +346,85 @@ pub fn Regulator.start_period(edit self, counts: [Accesses]) {
 
 // One waiting core goes ahead of the bookings, so that they can't keep it paused for ever.
 fn Regulator.serve_first_waiting_core(edit self) {
+  proved require every account in @accounts { account.borrowed == 0 and not account.is_paused }
+  claim @only_made_loans(old self) and @bookings == old @bookings
+  claim every account in @accounts {
+    not account.is_paused
+      and (account.borrowed == 0 or (account.is_waiting() and @is_one_loan(account.borrowed)))
+  }
+
+  claim every core, account in @accounts {
+    every other, second in @accounts {
+      core == other or account.borrowed == 0 or second.borrowed == 0
+    }
+  }
+
+  claim every later, core in @line {
+    every earlier in 0..later {
+      if @accounts[@line[earlier]].is_waiting() { @accounts[core].borrowed == 0 }
+    }
+  }
+
+  claim every place, core in @line {
+    if @accounts[core].is_waiting() and not (old self).is_pool_empty() {
+      any ahead in 0..=place { @accounts[@line[ahead]].borrowed > 0 }
+    }
+  }
+
+  claim never panics
+  claim terminates
+
   place = @line.find_where(core => @accounts[core].is_waiting()) else return
+  proof line.stands_once(@line, place)
   _ = @borrow(@line[place], most: @loan_size)
 }
 
 fn Regulator.fill_bookings(edit self) {
+  proved require every account in @accounts { not account.is_paused }
+  claim @only_made_loans(old self) and @bookings == old @bookings
+  claim every core, account in @accounts {
+    @has_filled(account, (old @accounts)[core], @bookings[core])
+  }
+
+  claim every later, core in @line {
+    every earlier in 0..later {
+      if @accounts[@line[earlier]].is_short_of(@bookings[@line[earlier]]) {
+        @accounts[core].borrowed == (old @accounts)[core].borrowed
+      }
+    }
+  }
+
+  claim never panics
+  claim terminates
+
   for place in 0..@line.size {
+    invariant @only_made_loans(old self) and @bookings == old @bookings
+    invariant every done in 0..place {
+      @has_filled(@accounts[@line[done]], (old @accounts)[@line[done]], @bookings[@line[done]])
+    }
+
+    invariant every later in place..@line.size {
+      @accounts[@line[later]].borrowed == (old @accounts)[@line[later]].borrowed
+        and not @accounts[@line[later]].is_paused
+    }
+
+    invariant every later in 0..place {
+      every earlier in 0..later {
+        if @accounts[@line[earlier]].is_short_of(@bookings[@line[earlier]]) {
+          @accounts[@line[later]].borrowed == (old @accounts)[@line[later]].borrowed
+        }
+      }
+    }
+
     core = @line[place]
+    proof line.stands_once(@line, place)
     if @bookings[core] is some(booked) and booked > @accounts[core].limit() {
       _ = @borrow(core, most: booked - @accounts[core].limit())
     }
+  }
+
+  prove every core in 0..@accounts.size {
+    any place in 0..@line.size { @line[place] == core }
   }
 }
 
@@ -330,8 +432,11 @@ fn Regulator.fill_bookings(edit self) {
 // One that has borrowed by now is resumed with that alone.
 fn Regulator.serve_waiting_cores(edit self) {
   proved require every account in @accounts { not account.is_paused }
-  claim @only_made_loans(old self)
+  claim @only_made_loans(old self) and @bookings == old @bookings
   claim every core, account in @accounts { @has_served(account, (old @accounts)[core]) }
+  claim if (old self).is_pool_empty() {
+    every core, account in @accounts { account.borrowed == (old @accounts)[core].borrowed }
+  }
 
   // None gets its loan while one that's ahead of it in the line is left paused.
   claim every later, core in @line {
@@ -449,7 +554,7 @@ inline fn Regulator.borrow_or_pause(edit self, core: Size, wanted: Size) {
   spec had = (old @accounts)[core].borrowed
 
   claim @only_made_loans(old self) and @only_affected(core, old self)
-  claim @drew_in_order(old self) and @got_whole_loans(core, old self)
+  claim @drew_in_order(old self) and @got_whole_loans(core, old self) and @bookings == old @bookings
   claim every other, account in @accounts {
     other == core or account.borrowed == (old @accounts)[other].borrowed
   }
@@ -475,13 +580,13 @@ inline fn Regulator.borrow(edit self, core: Size, most: Booking) -> Accesses {
   proved require core < @accounts.size and most > 0
 
   claim @only_made_loans(old self) and @only_affected(core, old self) and @drew_in_order(old self)
-  claim @accounts[core].is_paused == (old @accounts)[core].is_paused
+  claim @accounts[core].is_paused == (old @accounts)[core].is_paused and @bookings == old @bookings
   claim every other, account in @accounts {
     account.borrowed == (old @accounts)[other].borrowed + if other == core { result } else { 0 }
   }
 
   claim result == most or (result < most and @first_donor == @accounts.size)
-  claim if (old self).is_pool_empty() { result == 0 }
+  claim (result == 0) == (old self).is_pool_empty()
   claim Account.lend.calls.size <= @accounts.size
   claim never panics
   claim terminates
@@ -522,16 +627,13 @@ pub spec fn Regulator.is_pool_empty(self) -> Bool {
 
 // Whether the cores and the line are as they were, apart from pauses and loans out of the pool.
 spec fn Regulator.only_made_loans(self, before: Regulator) -> Bool {
-  @has_settings_of(before)
-    and @line == before.line
-    and @bookings == before.bookings
-    and every core, account in @accounts {
-      earlier = before.accounts[core]
-      account.predicted == earlier.predicted
-        and account.was_paused == earlier.was_paused
-        and account.pooled + account.lent == earlier.pooled + earlier.lent
-        and account.pooled <= earlier.pooled
-    }
+  @has_settings_of(before) and @line == before.line and every core, account in @accounts {
+    earlier = before.accounts[core]
+    account.predicted == earlier.predicted
+      and account.was_paused == earlier.was_paused
+      and account.pooled + account.lent == earlier.pooled + earlier.lent
+      and account.pooled <= earlier.pooled
+  }
 }
 
 // Whether a waiting core that had nothing `before` has one loan or is still paused, and any other
@@ -541,8 +643,50 @@ spec fn Regulator.has_served(self, account: Account, before: Account) -> Bool {
     return account.borrowed == before.borrowed and not account.is_paused
   }
 
-  account.is_paused == (account.borrowed == 0)
-    and (account.borrowed == @loan_size or (account.borrowed < @loan_size and @is_pool_empty()))
+  account.is_paused == (account.borrowed == 0) and @is_one_loan(account.borrowed)
+}
+
+spec fn Regulator.is_one_loan(self, amount: Int) -> Bool {
+  amount == @loan_size or (amount < @loan_size and @is_pool_empty())
+}
+
+// Whether a core has borrowed what it lacked of its booking `before`, or else emptied the pool.
+spec fn Regulator.has_filled(self, account: Account, before: Account, booking: Booking?) -> Bool {
+  lacked = max((booking else 0) - before.limit(), 0)
+  loan = account.borrowed - before.borrowed
+  not account.is_paused and (loan == lacked or (0 <= loan < lacked and @is_pool_empty()))
+}
+
+pub spec fn Account.is_short_of(self, booking: Booking?) -> Bool {
+  booking is some(booked) and @limit() < booked
+}
+
+// Whether a core only has less than it booked if the pool is empty, and no two cores that didn't
+// book have both borrowed.
+pub spec fn Regulator.honored(self, bookings: [Booking?]) -> Bool {
+  bookings.size == @accounts.size and every core, account in @accounts {
+    if account.is_short_of(bookings[core]) {
+      @is_pool_empty() and every one, first in @accounts {
+        every other, second in @accounts {
+          if one != other and bookings[one] is none and bookings[other] is none {
+            first.borrowed == 0 or second.borrowed == 0
+          }
+        }
+      }
+    }
+  }
+}
+
+// Whether no core has borrowed behind one that has less than it booked, except a waiting core's one
+// loan.
+pub spec fn Regulator.filled_in_line(self, bookings: [Booking?]) -> Bool {
+  bookings.size == @accounts.size and every later, core in @line {
+    every earlier in 0..later {
+      if @accounts[@line[earlier]].is_short_of(bookings[@line[earlier]]) {
+        @accounts[core].borrowed <= if @accounts[core].is_waiting() { @loan_size } else { 0 }
+      }
+    }
+  }
 }
 
 // Whether no donor has lent since `before` while one with a lower number has anything left.

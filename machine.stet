@@ -4,7 +4,7 @@
 // accesses in the order of the regulator's line. The shares only change when a counter overflows, a
 // period ends, or a frame arrives or finishes, so the machine jumps straight from one such event to
 // the next.
-import ./bandwidth { Accesses, Account, Regulator, Reservation }
+import ./bandwidth { Accesses, Account, Booking, Regulator, Reservation }
 import ./bus { Rate, Speed, fractions_per_access }
 import ./playback { Player }
 import ./simulation { CoreReport, Policy, Scenario, Task }
@@ -80,6 +80,7 @@ fn Cpu.advance(edit self, core: Size, edit regulator: Regulator, jump: Jump, now
   claim @has_counted_since(old self)
   claim regulator.has_settings_of(old regulator) and regulator.has_predictions_of(old regulator)
   claim regulator.only_affected(core, old regulator)
+    and regulator.bookings == old regulator.bookings
 
   // A paused core stays paused, and makes no accesses.
   claim if (old self).obeys((old regulator).accounts[core]) and old @is_paused {
@@ -135,6 +136,9 @@ pub type Machine {
 }
   claim @cpus.size == @regulator.accounts.size and @counts.size == @cpus.size
 
+  // A booking is only made just before its period starts.
+  claim every booking in @regulator.bookings { booking is none }
+
   // The totals never show a loan from a protected core, or a loan that has no lender.
   claim every core, cpu in @cpus {
     if @regulator.accounts[core].is_protected { cpu.totals.lent == 0 }
@@ -159,6 +163,15 @@ pub spec fn Machine.is_between_periods(self) -> Bool {
   }
 }
 
+// Whether each playback core that has work before `end` has donated nothing in this period.
+pub spec fn Machine.is_booked_until(self, end: Int) -> Bool {
+  every core, cpu in @cpus {
+    if cpu.has_work_before(end) {
+      @regulator.accounts[core].predicted == @regulator.accounts[core].budget
+    }
+  }
+}
+
 // Whether the cores have made no more accesses than that many periods granted them.
 pub spec fn Machine.is_within_grants(self, periods: Int) -> Bool {
   @cpus.sum(cpu => cpu.totals.accesses) <= periods * @regulator.total and every core, cpu in @cpus {
@@ -177,6 +190,7 @@ pub fn Machine.new(scenario: Scenario, policy: Policy) -> Machine {
     result.is_set_up_for(scenario, policy)
       and result.now == 0
       and result.is_between_periods()
+      and result.is_booked_until(scenario.period.micros())
       and result.is_within_grants(periods: 0)
   }
 
@@ -236,6 +250,14 @@ pub fn Machine.run_period(edit self, end: Int, book_until: Int?) {
     )
   }
 
+  // Playback that booked lends nothing in a period in which it has work.
+  claim if book_until is some(next_end) { @is_booked_until(next_end) }
+  claim if (old self).is_booked_until(end) {
+    every core, before in old @cpus {
+      if before.has_work_before(end) { @cpus[core].totals.lent == before.totals.lent }
+    }
+  }
+
   // Together, the cores make no more accesses in a period than the total.
   claim @cpus.sum(cpu => cpu.totals.accesses)
     <= (old @cpus).sum(cpu => cpu.totals.accesses) + @regulator.total
@@ -287,8 +309,34 @@ pub fn Machine.run_period(edit self, end: Int, book_until: Int?) {
   @regulator.start_period(@counts)
 }
 
+// Whether the core has an unfinished frame, counting those that arrive before `end`.
+spec fn Cpu.has_work_before(self, end: Int) -> Bool {
+  @work is :playback(player) and player.arrives_at < end
+}
+
+// Only playback books. It books at least its budget if it has work, and otherwise 0.
+spec fn Cpu.may_book(self, booking: Booking?, budget: Int, end: Int) -> Bool {
+  booked = booking else return @work is not :playback(_)
+  @work is :playback(_) and if @has_work_before(end) { booked >= budget } else { booked == 0 }
+}
+
 fn book_playback(edit regulator: Regulator, cpus: [Cpu], start: Int, end: Int) {
+  proved require cpus.size == regulator.accounts.size
+  proved require every booking in regulator.bookings { booking is none }
+  claim regulator.has_settings_of(old regulator)
+    and identical(regulator.accounts, old regulator.accounts)
+  claim every core, cpu in cpus {
+    cpu.may_book(regulator.bookings[core], regulator.accounts[core].budget, end)
+  }
+
   for core, cpu in cpus {
+    invariant regulator.has_settings_of(old regulator)
+      and identical(regulator.accounts, old regulator.accounts)
+    invariant every other in core..cpus.size { regulator.bookings[other] is none }
+    invariant every other in 0..core {
+      cpus[other].may_book(regulator.bookings[other], regulator.accounts[other].budget, end)
+    }
+
     if cpu.work is :playback(player) {
       regulator.book(core, player.booking(start, end, regulator.accounts[core].budget))
     }

@@ -1,8 +1,39 @@
 // Rules that take several calls of the regulator to state. Nothing but tests calls these functions.
-import ./bandwidth { Accesses, Account, Booking, Regulator }
+import ./bandwidth { Accesses, Account, Booking, Regulator, Verdict }
 import ./line { borrowed_by, is_in_order, is_stable, tied_at }
 
 pub type Call = start_period(List<Accesses>) | on_overflow(Size, Accesses) | book(Size, Booking)
+
+// Books a period for a core and starts it. The other cores overflow first, and then this one asks
+// to go on after `count` accesses.
+pub fn verdict_after_booking(
+  edit regulator: Regulator,
+  core: Size,
+  booked: Booking,
+  counts: [Accesses],
+  overflows: [(Size, Accesses)],
+  count: Accesses,
+) -> Verdict {
+  require core < regulator.accounts.size and every overflow in overflows { overflow.0 != core }
+
+  // It can use what it booked, up to its budget, whatever the others did.
+  spec promised = min(booked, (old regulator).accounts[core].budget)
+
+  claim if count < promised { result is :run(more) and count + more >= promised }
+
+  regulator.book(core, booked)
+  regulator.start_period(counts)
+  for (other, other_count) in overflows {
+    invariant regulator.has_settings_of(old regulator)
+    invariant if promised > 0 {
+      not regulator.accounts[core].is_paused and regulator.accounts[core].limit() >= promised
+    }
+
+    _ = regulator.on_overflow(other, other_count)
+  }
+
+  regulator.on_overflow(core, count)
+}
 
 // Makes the calls until a paused core with no budget gets a loan, and counts the periods that had a
 // donation and left it paused.

@@ -32,3 +32,10 @@ test "a core that books the whole pool in every period can't keep the paused cor
   expect periods_passed_over(edit regulator, core, calls) == core - 2
   expect regulator.accounts[core].borrowed == 5 and regulator.accounts[1].borrowed == 15
 }
+
+test "a core can use what it booked after another has taken all of the pool" {
+  var regulator = Regulator.new(100, [Reservation { budget: 60 }, Reservation { budget: 40 }], 10)
+  verdict =
+    verdict_after_booking(edit regulator, 0, 45, counts: [0, 40], overflows: [(1, 100)], count: 5)
+  expect verdict == :run(40) and regulator.pool() == 0
+}

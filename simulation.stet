@@ -71,6 +71,12 @@ pub fn run(scenario: Scenario, policy: Policy, time: RunTime) -> List<CoreReport
       }
   }
 
+  // Under `booking`, playback donates nothing in a period in which it has work, so it lends
+  // nothing.
+  claim before Machine.run_period(current, period_end, _) {
+    if policy is :booking { current.is_booked_until(period_end) }
+  }
+
   claim terminates
 
   var simulated = Machine.new(scenario, policy)
@@ -83,6 +89,9 @@ pub fn run(scenario: Scenario, policy: Policy, time: RunTime) -> List<CoreReport
       invariant simulated.is_set_up_for(scenario, policy) and simulated.is_between_periods()
       invariant done <= periods and simulated.now == min(done * scenario.period.micros(), end)
       invariant simulated.is_within_grants(done)
+      invariant if policy is :booking and simulated.now < end {
+        simulated.is_booked_until(simulated.now + scenario.period.micros())
+      }
 
       // A period that the run's end cuts short is booked as a whole one.
       next_start = min(simulated.now + scenario.period.micros(), end)
