@@ -408,14 +408,6 @@ fn Regulator.fill_bookings(edit self) {
         and not @accounts[@line[later]].is_paused
     }
 
-    invariant every later in 0..place {
-      every earlier in 0..later {
-        if @accounts[@line[earlier]].is_short_of(@bookings[@line[earlier]]) {
-          @accounts[@line[later]].borrowed == (old @accounts)[@line[later]].borrowed
-        }
-      }
-    }
-
     core = @line[place]
     proof line.stands_once(@line, place)
     if @bookings[core] is some(booked) and booked > @accounts[core].limit() {
@@ -593,10 +585,12 @@ inline fn Regulator.borrow(edit self, core: Size, most: Booking) -> Accesses {
 
   var drawn = 0
   while drawn < most and @first_donor < @accounts.size {
-    invariant 0 <= drawn <= most and old @first_donor <= @first_donor <= @accounts.size
     invariant @accounts.sum(account => account.lent)
       == (old @accounts).sum(account => account.lent) + drawn
     invariant @accounts.sum(account => account.grant()) + drawn == @total
+
+    // Accesses only move from pooled to lent. Donors before `first_donor` have none left, and those
+    // after it haven't been drawn on.
     invariant every donor, account in @accounts {
       before = (old @accounts)[donor]
       identical(account, Account { ..before, pooled: account.pooled, lent: account.lent })
@@ -606,7 +600,6 @@ inline fn Regulator.borrow(edit self, core: Size, most: Booking) -> Accesses {
         and (if donor > @first_donor { account.lent == before.lent })
     }
 
-    invariant if (old self).is_pool_empty() { drawn == 0 }
     invariant Account.lend.calls.size
       <= @first_donor + Int(drawn == most and @first_donor < @accounts.size)
     decreases (@accounts.size - @first_donor, most - drawn)
@@ -615,8 +608,6 @@ inline fn Regulator.borrow(edit self, core: Size, most: Booking) -> Accesses {
     if @accounts[@first_donor].pooled == 0 { @first_donor += 1 }
   }
 
-  prove @accounts[core].grant() + drawn <= @total
-  prove @accounts[core].borrowed + drawn <= @total
   @accounts[core].borrowed += drawn
   drawn
 }

@@ -38,6 +38,7 @@ pub fn reorder(edit line: [Size], edit spare: [Size], accounts: [Account]) {
 
   var sorted = run_end(line, 0, accounts)
   while sorted < line.size {
+    // No pass loses a core, or changes the order of a tie.
     invariant is_stable(line, old line, accounts)
     decreases line.size - sorted
 
@@ -127,6 +128,8 @@ fn merge(front: [Size], back: [Size], edit merged: [Size], accounts: [Account]) 
 
     // A tie goes to the front run, so a core only overtakes those that borrowed more.
     invariant is_stable(merged[..place], front[..i] + back[..j], accounts)
+
+    // Those are all of the back run that's been merged so far.
     invariant i == front.size or every core in back[..j] {
       borrowed_by(core, accounts) < borrowed_by(front[i], accounts)
     }

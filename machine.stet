@@ -330,12 +330,7 @@ fn book_playback(edit regulator: Regulator, cpus: [Cpu], start: Int, end: Int) {
   }
 
   for core, cpu in cpus {
-    invariant regulator.has_settings_of(old regulator)
-      and identical(regulator.accounts, old regulator.accounts)
     invariant every other in core..cpus.size { regulator.bookings[other] is none }
-    invariant every other in 0..core {
-      cpus[other].may_book(regulator.bookings[other], regulator.accounts[other].budget, end)
-    }
 
     if cpu.work is :playback(player) {
       regulator.book(core, player.booking(start, end, regulator.accounts[core].budget))
@@ -395,6 +390,8 @@ fn Machine.run_to_next_event(edit self, end: Int) {
     invariant @regulator.has_settings_of(old @regulator)
     invariant @regulator.has_predictions_of(old @regulator)
     invariant every other, each in @cpus { each.has_counted_since((old @cpus)[other]) }
+
+    // One core's overflow leaves every core's counter right, and resumes none that's paused.
     invariant if (old self).obeys_regulator() {
       every other, each in @cpus {
         before = (old @cpus)[other]

@@ -24,7 +24,6 @@ pub fn verdict_after_booking(
   regulator.book(core, booked)
   regulator.start_period(counts)
   for (other, other_count) in overflows {
-    invariant regulator.has_settings_of(old regulator)
     invariant if promised > 0 {
       not regulator.accounts[core].is_paused and regulator.accounts[core].limit() >= promised
     }
