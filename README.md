@@ -2,7 +2,7 @@
 
 A memory bandwidth regulator, and a simulated machine to try it on.
 
-Background renders can make playback stutter even from other cores, because all cores share the path to memory. The regulator gives each core a budget of memory accesses for each short period, pauses a core that runs out, and lends out what the others are predicted to leave unused.
+Background renders can make playback stutter even from other cores, because all cores share the path to memory. The regulator gives each core a budget of memory accesses for each short period, pauses a core that runs out, and lends out what the others are predicted to leave unused. A core that knows what it will need can book it ahead.
 
 In the demo, one core plays 240 frames while three others render:
 
@@ -11,8 +11,17 @@ In the demo, one core plays 240 frames while three others render:
 | Unregulated | 180 | 36.0 ms | 3,448 million |
 | Fixed budgets | 0 | 6.1 ms | 1,200 million |
 | Sharing | 0 | 7.7 ms | 2,005 million |
+| Booking | 0 | 6.1 ms | 1,958 million |
 
 With sharing, each of the three renders borrows 268 million. Equal renders take turns at the pool.
+
+Sharing can itself cause stutter. Renders slow playback, so it uses less, donates more, and is slowed again. That happens on the demo's second machine, where the budgets fill the bus:
+
+| Policy | Late frames | Worst delay | The renders' accesses |
+|-|-:|-:|-:|
+| Fixed budgets | 0 | 17.6 ms | 2,500 million |
+| Sharing | 120 | 30.0 ms | 3,337 million |
+| Booking | 0 | 17.6 ms | 2,958 million |
 
 To run it, and to add the package to your own program:
 
@@ -43,7 +52,9 @@ fn main() {
 }
 ```
 
-That prints playback's delays, each core's accesses, loans, overflows and pauses, and what sharing gained. For the numbers themselves, call the result's `reports(policy)` and `render_gain()`, or `simulation.run(scenario, :sharing, 10s)` for one policy. A frame's delay is how much later it finished than it would have with the machine to itself.
+That prints playback's delays, each core's accesses, loans, overflows and pauses, and what sharing and booking gained. For the numbers themselves, call the result's `reports(policy)`, `render_gain()` for sharing and `render_gain(:booking)`, or `simulation.run(scenario, :sharing, 10s)` for one policy. A frame's delay is how much later it finished than it would have with the machine to itself.
+
+The `booking` policy is sharing, with every playback core booking each period after the first. Its work is what its unfinished frames still need, counting those that arrive before the period ends. With no work it books 0. Otherwise it books its work, or its rate times the period if that's less, but never less than its budget.
 
 The model is simple. An overloaded bus slows all the running cores by the same factor, interrupts take no time, and there are no caches.
 
@@ -71,10 +82,36 @@ fn main() {
 ```
 
 - **Prediction.** Each period, a core's prediction moves halfway toward an eighth above what it just used. If it outran the prediction or was paused, it gets its whole budget back.
-- **Donation.** A core donates the rest of its budget to the pool, unless it's protected. Protect playback if it can't afford to lose the rest of a period to a wrong prediction.
+- **Donation.** A core donates the rest of its budget to the pool, unless it's protected. If playback can't afford to lose the rest of a period to a wrong prediction, have it book, or else protect it.
 - **Overflow.** The core takes back what's left of its own donation. Failing that it borrows `loan_size`, or all of the pool if that's less, and failing that it's paused. A loan comes from the lowest-numbered donor first, and from as many as it takes.
-- **The line.** As each period starts, the cores are lined up by what they borrowed in the last, least first, and ties keep their order. Cores that ask at the same moment are served in that order, and nothing is held back for one that hasn't asked. So the line evens out equal renders, while a faster render asks sooner and may still borrow more.
+- **The line.** As each period starts, the cores are lined up by what they borrowed in the last, least first, and ties keep their order. Cores that ask at the same moment are served in that order, and nothing is held back for one that hasn't asked or booked. So the line evens out equal renders, while a faster render asks sooner and may still borrow more.
 - **Resuming.** The next period resumes a paused core. If its budget is 0, it gets one of the period's first loans, in the new line's order, or else stays paused.
+
+## Booking ahead
+
+Call `book` at any time, to say how many accesses a core wants in the next period to start. A later booking replaces it, and it covers only that period.
+
+```stet
+import studio/bandwidth { Regulator, Reservation }
+
+fn main() {
+  reservations = [Reservation { budget: 60 }, Reservation { budget: 40 }]
+  var regulator = Regulator.new(100, reservations, loan_size: 20)
+
+  // Core 0 has a large frame coming, and core 1 will need little.
+  regulator.book(0, 85)
+  regulator.book(1, 10)
+  regulator.start_period([0, 40])
+
+  // Core 1 donated 30, and core 0 has already borrowed 25 of that.
+  Console.print("{regulator.accounts.map(account => account.limit())}")  // That's [85, 10].
+}
+```
+
+- **Up to the budget,** the booking becomes the core's prediction, whatever it just used, so booking 0 donates everything. A core that was paused still has its whole budget, and a protected one still donates nothing.
+- **Over the budget,** the core borrows exactly what it lacks as the period starts, or all of the pool if that's less. Falling short doesn't pause it.
+- **The order** is the new line's. The first paused core with no budget gets its one loan, so that nobody waits for ever. Then the bookings are filled. Then each other paused core with no budget gets its loan, unless it got something by booking.
+- **Within the period,** a core that booked too little takes back its donation, borrows or is paused, like any other.
 
 ## What's proved
 
@@ -88,12 +125,16 @@ These hold for the regulator, after any sequence of calls:
 - A core is paused only when it has used its grant and the pool is empty.
 - An overflow below the limit changes nothing. No overflow lowers the core's own limit, or changes another core's limit or any prediction.
 - A core takes back what's left of its own donation before it borrows, and a loan never puts its limit more than `loan_size` past its count. An overflow that borrows gets whole loans, unless it empties the pool. It only draws on a donor once those with lower numbers have nothing left.
-- A core that was paused has its whole budget in the next period. Every core starts a period with at least what it used in the last, up to its budget.
-- If a core made no accesses and wasn't paused, its prediction falls by at least half. If it made up to half as many as predicted, it falls by at least a fifth. All of an unprotected core's predicted leftovers are donated.
-- No loan carries over. Only a paused core with no budget starts a period with a loan, which is `loan_size`, or less if it empties the pool. None gets one while a core that's ahead of it in the line stays paused.
+- A core that was paused has its whole budget in the next period. A core that hasn't booked starts a period with at least what it used in the last, up to its budget.
+- If a core that hasn't booked made no accesses and wasn't paused, its prediction falls by at least half. If it made up to half as many as predicted, it falls by at least a fifth. All of an unprotected core's predicted leftovers are donated.
+- No loan carries over. Of the cores that haven't booked, only a paused one with no budget starts a period with a loan, which is `loan_size`, or less if it empties the pool. None of them gets one while a core that's ahead of it in the line stays paused.
+- A booking changes no account and no other core's booking, and is used up as the next period starts. Up to the budget it's then the core's prediction, unless the core was paused.
+- A core can use what it booked, up to its budget, whatever the other cores do (proved.stet).
+- A core starts a period with no more borrowed than its budget lacks of its booking, and isn't paused. The exception is a paused core with no budget, which may get one loan if that's more, or stay paused.
+- If a core starts a period with less than it booked, the pool is empty, and at most one core that didn't book has borrowed. No core behind it in the line has borrowed, except that a paused core with no budget may have one loan.
 - The line holds every core exactly once, at first in order of number. Each period starts with it sorted by what was borrowed in the last, with ties in their old order, and no overflow changes it.
-- A paused core with no budget gets a loan within as many periods that have a donation as there are cores, whatever the other cores do (proved.stet).
-- The two handlers always finish and never panic, given a core that exists and a count for each core. Those arguments and the ranges of numbers are checked at run time. The compiler also checks that the handlers don't allocate, though not again in an importer's program, or for JavaScript.
+- A paused core with no budget gets a loan within as many periods that have a donation as there are cores, whatever the other cores do or book (proved.stet).
+- `book` and the two handlers always finish and never panic, given a core that exists and a count for each core. Those arguments and the ranges of numbers are checked at run time. The compiler also checks that they don't allocate, though not again in an importer's program, or for JavaScript.
 - An overflow draws on donors no more times than there are cores, whatever the count and the loan size. There's no other proved limit on the handlers' time.
 
 These hold for the simulated machine, with any number of cores, in every period of a regulated run:
@@ -102,6 +143,7 @@ These hold for the simulated machine, with any number of cores, in every period 
 - Each core has the limit that the regulator gave it, and is paused exactly when the regulator says so.
 - No core makes more accesses than its grant, and together they make no more than the total.
 - A core is paused only when it has used its grant and the pool is empty. It then makes no accesses until the next period, when it has its whole budget.
+- Under `booking`, playback lends nothing in a period in which it has work, which is when its oldest unfinished frame arrives before the period ends. How much it books is only tested.
 
 And these hold for the results:
 
@@ -114,12 +156,12 @@ The proofs about the machine and the results cover calls that return. The simula
 
 ## What's only tested
 
-- The prediction's exact formula, and the regulator's answers as a whole, are compared with a regulator that hands out single tokens.
-- The bus's shares, the timing of events, the order in which simulated cores are served, playback's delays and the exact numbers in each report, loans included, are compared with a simulation that visits every access, on up to 70 cores. A run of 300 cores is compared with answers worked out by hand.
+- The prediction's exact formula, the exact loans of paused cores in a period that has bookings, and the regulator's answers as a whole, are compared with a regulator that hands out single tokens.
+- The bus's shares, the timing of events, the order in which simulated cores are served, playback's bookings and delays, and the exact numbers in each report, loans included, are compared with a simulation that visits every access, on up to 70 cores. A run of 300 cores is compared with answers worked out by hand.
 - That equal renders borrow about the same is checked on four machines, with up to 31 renders.
 - Runs with numbers of every allowed size don't panic, carry more than the bus can, or report a negative delay. An unregulated run has no pauses or loans.
 - `render_gain`, its percentage and the printed tables are compared with answers worked out by hand.
 
 ## Speed
 
-bench/main.stet measured 7 to 11 ns for an overflow and its share of the timer, with 4 cores or 4,096, on a noisy machine. The timer sorts the line, in n log n steps at worst. With every core changing places, it took about 70 ns a core for 256 cores, 100 ns for 4,096 and 170 ns for 65,536. The simulator jumps from event to event, and visits every core at each. It ran an hour of 4 cores in about 1.7 s, and a minute of 64 cores in about 4.5 s. It simulates every overflow, so tiny loans are slow: a second of 4 cores with a `loan_size` of 1 took about 0.7 s.
+bench/main.stet measured 7 to 11 ns for an overflow and its share of the timer, with 4 cores or 4,096, on a noisy machine. A booking and its share of the timer took about 8 ns. The timer sorts the line, in n log n steps at worst. With every core changing places, it took about 70 ns a core for 256 cores, 100 ns for 4,096 and 170 ns for 65,536. The simulator jumps from event to event, and visits every core at each. It ran an hour of 4 cores in about 1.7 s, and a minute of 64 cores in about 4.5 s. It simulates every overflow, so tiny loans are slow: a second of 4 cores with a `loan_size` of 1 took about 0.7 s.
