@@ -1,7 +1,7 @@
 # Notes
 
 ## Open questions
-None.
+- Should a protected core that finishes early give up the rest? The ticket calls that the core's own choice, but doesn't name protection, and SPEC.md says that such a budget is never lent. So it gives up nothing.
 
 ## Rules that must always hold
 1. A protected core never has its budget lent away.
@@ -9,28 +9,35 @@ None.
 3. A core with nothing left is paused, and stays paused until it gets more.
 4. Each period's grants add up exactly to the configured total.
 5. No core is paused while it, or the pool, has anything left.
-6. A core that was paused has its whole budget in the next period, so a wrong prediction can't starve it.
+6. A core that was paused has its whole budget in the next period, so a wrong prediction can't starve it. Only finishing early in that period gives any of it up.
 7. No core waits for ever while others borrow. A paused core with no budget gets a loan within as many periods that have a donation as there are cores.
 8. The line always holds every core exactly once.
-9. A core can always use what it booked, up to its budget, whatever the others do.
+9. A core can always use what it booked, up to its budget, whatever the others do, unless it gives that up by finishing early.
 10. If a core starts a period with less than it booked, the pool is empty, and at most one core that didn't book has borrowed.
 11. Under `booking`, playback lends nothing in a period in which it has work.
+12. Finishing early never lowers the core's limit below its count, and never lowers another core's limit.
+13. The handlers, booking and finishing early always finish, and never panic or allocate, given a core that exists.
 
 ## Other rules
 - Protection is a mark that the user sets on any core, playback or not. A protected core may borrow.
 - Budgets that don't add up to the total are refused.
 - Any period from 1 µs is accepted.
-- Nothing is donated in the first period, and no donation or loan carries over from one period to the next.
+- Only finishing early donates anything in the first period, and no donation or loan carries over from one period to the next.
 - The cores stand in a line, at first in order of number. As each period starts, it's reordered by what each borrowed in the last, least first, and ties keep their order. Taking back a donation isn't borrowing. The line doesn't change within a period.
 - Overflows are answered in the order of the calls, and nothing is held back for a core that hasn't asked or booked. A caller can read the line, to serve simultaneous interrupts in its order.
 - A loan that wasn't booked is the whole loan size, or all of the pool if that's less. Every loan comes from the lowest-numbered donor first, and from as many donors as it takes.
-- Donations are only made as a period starts, so that's when a paused core gets more. Loans follow at once, in the new line's order, even before a donor can take anything back: one for the first paused core with no budget, then the bookings, and then one for each other paused core with no budget that got nothing by booking.
+- As a period starts, loans follow its donations at once, in the new line's order, even before a donor can take anything back: one for the first paused core with no budget, then the bookings, and then one for each other paused core with no budget that got nothing by booking.
 - A booking is any number from 0, even more than the total. It covers only the next period to start, and a later one replaces it. A core that doesn't exist is refused.
 - The booking, up to the budget, becomes the core's prediction, and later predictions follow from that. A core that was paused is predicted to need its whole budget, whatever it booked. A protected core's prediction follows its booking, though it donates nothing.
 - A core that booked more than its budget borrows exactly what its limit lacks, or all of the pool if that's less. That counts in the line and the reports. Falling short doesn't pause it.
 - The first paused core with no budget gets its one loan even if it booked less, and that loan counts toward its booking.
+- A core may finish early at any time, and more than once. It donates its limit, less what it has borrowed, less its count, if that's more than 0. That includes what it was predicted to need, booked or was promised after a pause. It keeps its loans, and no prediction or booking changes. A core that doesn't exist is refused.
+- A protected core that finishes early gives up nothing (rule 1). Nor does a paused one, whatever count it gives, since its overflow showed that it had nothing left (rule 3).
+- When a core gives something up, the paused cores borrow at once (rule 5), in the line's order, with or without a budget, and even before the donor can take anything back. Each is served as if the overflow that paused it came again.
+- A core that's resumed within a period still counts as paused in it, and so has its whole budget in the next (rule 6).
+- A core's reported donation is the highest that what it has lent, plus what it has in the pool, has been in this period.
 - Under `booking`, every playback core books each period after the first, and no other core books. Its work is what its unfinished frames still need, counting those that arrive before the period ends. With no work it books 0. Otherwise it books its work, or its rate times the period if that's less, but at least its budget. A period that the run's end cuts short is booked as a whole one.
-- Accesses that slip past a limit come out of that period's loans, and the core gets the fewest that let it run. If the pool can't cover them, the core is paused and owes nothing later.
+- Accesses that slip past a limit come out of that period's loans, and the core gets the fewest that let it run. If the pool can't cover them, the core gets what there is and is paused. It owes nothing in a later period.
 - Simulated cores that overflow in the same microsecond are served in the line's order. Each gets all that it needs for that microsecond before the next is served.
 - A loan isn't taken back, however large it is. It's reported as borrowed and lent even if the period ends before it's used.
 - A frame is due when the next one arrives. A late frame holds up the next, and none is dropped.
