@@ -3,7 +3,8 @@
 //
 // It never sees a single access. Its caller keeps a counter for each core, and calls it from two
 // interrupts: `start_period` from the timer, and `on_overflow` when a core wants to go past its
-// limit. A core that knows what it will need can `book` the next period, in place of a prediction.
+// limit. A core that knows what it will need can `book` the next period, in place of a prediction,
+// and one that has run out of work can `finish_early`, to donate the rest of its budget.
 
 pub module
 
@@ -42,20 +43,22 @@ pub type Account {
   pub readonly lent: Accesses = 0,    // The part of its donation that other cores have taken.
   pub readonly borrowed: Accesses = 0,
   pub readonly is_paused: Bool = false,
-  was_paused: Bool = false,  // Whether it was paused as the last period ended.
+  donated: Accesses = 0,     // The most that `lent` and `pooled` have added up to.
+  paused_at: Accesses = 0,   // Its count when it was last paused, which may be past its limit.
+  is_waiting: Bool = false,  // Whether it needed a loan, when paused cores were last served.
 }
   // A protected core never has its budget lent away, or even offered.
-  claim if @is_protected { @lent == 0 and @pooled == 0 }
+  claim if @is_protected { @lent == 0 and @pooled == 0 and @donated == 0 }
 
-  // Only predicted leftovers are lent.
-  claim @lent + @pooled <= @budget - @predicted
+  // Only what's donated is lent, and that comes out of the core's own budget.
+  claim @lent + @pooled <= @donated <= @budget and @predicted <= @budget
 
-// What the core put in the pool as this period began.
+// The most that the core has had lent or in the pool at once, in this period.
 pub fn Account.donation(self) -> Int {
   claim result >= @lent + @pooled
-  claim if @is_protected or @predicted == @budget { result == 0 }
+  claim if @is_protected { result == 0 }
 
-  if @is_protected { 0 } else { @budget - @predicted }
+  @donated
 }
 
 // The core's part of the total. A donation stays in its donor's grant until someone borrows it.
@@ -78,6 +81,7 @@ pub spec fn Account.is_new_for(self, reservation: Reservation) -> Bool {
     and @is_protected == reservation.is_protected
     and @predicted == @budget
     and @limit() == @budget
+    and @donation() == 0
     and not @is_paused
 }
 
@@ -87,12 +91,27 @@ fn Account.next_period(self, count: Accesses, booking: Booking?) -> Account {
     else => forecast.next(@budget, @predicted, count, @is_paused)
   }
 
-  fresh = Account { budget: @budget, is_protected: @is_protected, predicted }
-  Account { ..fresh, pooled: fresh.donation(), was_paused: @is_paused }
+  donated: Accesses = if @is_protected { 0 } else { @budget - predicted }
+  Account {
+    budget: @budget,
+    is_protected: @is_protected,
+    predicted,
+    pooled: donated,
+    donated,
+    is_waiting: @is_paused and @budget == 0,
+  }
 }
 
-// Whether the core began the period paused, with no budget to resume it.
-fn Account.is_waiting(self) -> Bool { @was_paused and @budget == 0 }
+// Donates what's left of the core's own budget after `count`, and returns how much that was. A
+// paused core has already reached its limit, whatever the count says.
+fn Account.give_up_rest(edit self, count: Accesses) -> Accesses {
+  rest = @limit() - @borrowed - count
+  if rest <= 0 or @is_protected or @is_paused { return 0 }
+
+  @pooled += rest
+  @donated = max(@donated, @lent + @pooled)
+  rest
+}
 
 // Lends what's left of the core's donation, up to `most`, and returns how much that was.
 fn Account.lend(edit self, most: Booking) -> Accesses {
@@ -116,7 +135,7 @@ pub type Regulator {
   pub readonly bookings: List<Booking?>,
   has_bookings: Bool = false,  // This spares a period that nobody booked the work of looking.
 
-  // No core before this one has anything in the pool, so a period's loans share one search.
+  // No core before this one has anything in the pool, so loans share one search.
   first_donor: Size = 0,
 }
   // The grants always add up exactly to the total.
@@ -324,7 +343,7 @@ fn Regulator.make_opening_loans(edit self) {
 
   claim every core, account in @accounts {
     booked = (old @bookings)[core] else 0
-    if account.is_waiting() {
+    if account.is_waiting {
       account.is_paused == (account.borrowed == 0) and account.borrowed <= max(@loan_size, booked)
     } else {
       not account.is_paused and account.borrowed <= max(booked - (old @accounts)[core].limit(), 0)
@@ -350,7 +369,7 @@ fn Regulator.serve_first_waiting_core(edit self) {
   claim @only_made_loans(old self) and @bookings == old @bookings
   claim every account in @accounts {
     not account.is_paused
-      and (account.borrowed == 0 or (account.is_waiting() and @is_one_loan(account.borrowed)))
+      and (account.borrowed == 0 or (account.is_waiting and @is_one_loan(account.borrowed)))
   }
 
   claim every core, account in @accounts {
@@ -361,12 +380,12 @@ fn Regulator.serve_first_waiting_core(edit self) {
 
   claim every later, core in @line {
     every earlier in 0..later {
-      if @accounts[@line[earlier]].is_waiting() { @accounts[core].borrowed == 0 }
+      if @accounts[@line[earlier]].is_waiting { @accounts[core].borrowed == 0 }
     }
   }
 
   claim every place, core in @line {
-    if @accounts[core].is_waiting() and not (old self).is_pool_empty() {
+    if @accounts[core].is_waiting and not (old self).is_pool_empty() {
       any ahead in 0..=place { @accounts[@line[ahead]].borrowed > 0 }
     }
   }
@@ -374,7 +393,7 @@ fn Regulator.serve_first_waiting_core(edit self) {
   claim never panics
   claim terminates
 
-  place = @line.find_where(core => @accounts[core].is_waiting()) else return
+  place = @line.find_where(core => @accounts[core].is_waiting) else return
   proof line.stands_once(@line, place)
   _ = @borrow(@line[place], most: @loan_size)
 }
@@ -420,8 +439,8 @@ fn Regulator.fill_bookings(edit self) {
   }
 }
 
-// A paused core with no budget has already asked for a loan, so it's served as the period starts.
-// One that has borrowed by now is resumed with that alone.
+// A waiting core has already asked for a loan, so it's served as soon as anything is donated. One
+// that has borrowed enough by now is resumed with that alone.
 fn Regulator.serve_waiting_cores(edit self) {
   proved require every account in @accounts { not account.is_paused }
   claim @only_made_loans(old self) and @bookings == old @bookings
@@ -454,8 +473,9 @@ fn Regulator.serve_waiting_cores(edit self) {
 
     core = @line[place]
     proof line.stands_once(@line, place)
-    if @accounts[core].is_waiting() and @accounts[core].borrowed == 0 {
-      @borrow_or_pause(core, wanted: 1)
+    if @accounts[core].is_waiting {
+      wanted = @accounts[core].paused_at + 1 - @accounts[core].limit()
+      if wanted > 0 { @borrow_or_pause(core, wanted) }
     }
   }
 
@@ -535,7 +555,31 @@ pub fn Regulator.on_overflow(edit self, core: Size, count: Accesses) -> Verdict 
   // This is why a verdict's number fits in a counter.
   prove @accounts[core].grant() <= @total
 
-  if @accounts[core].is_paused { :pause } else { :run(@accounts[core].limit() - count) }
+  if not @accounts[core].is_paused { return :run(@accounts[core].limit() - count) }
+  @accounts[core].paused_at = count
+  :pause
+}
+
+// Says that a core has run out of work after `count` accesses in this period. It donates the rest
+// of its own budget, unless it's protected or paused, and paused cores borrow from that at once.
+// The caller then sets each counter to overflow at its account's limit, and resumes each core whose
+// account isn't paused.
+pub fn Regulator.finish_early(edit self, core: Size, count: Accesses) {
+  require core < @accounts.size
+
+  claim never panics
+  claim never allocates
+  claim terminates
+
+  if @accounts[core].give_up_rest(count) == 0 { return }
+
+  // No core is paused before the search for donors has run out.
+  may_have_pauses = @first_donor == @accounts.size
+  @first_donor = min(@first_donor, core)
+  if not may_have_pauses { return }
+
+  for edit account in @accounts { account.is_waiting = replace(edit account.is_paused, false) }
+  @serve_waiting_cores()
 }
 
 // Gives a core the fewest loans that cover `wanted`. If the pool has less than that, the core gets
@@ -621,7 +665,7 @@ spec fn Regulator.only_made_loans(self, before: Regulator) -> Bool {
   @has_settings_of(before) and @line == before.line and every core, account in @accounts {
     earlier = before.accounts[core]
     account.predicted == earlier.predicted
-      and account.was_paused == earlier.was_paused
+      and account.is_waiting == earlier.is_waiting
       and account.pooled + account.lent == earlier.pooled + earlier.lent
       and account.pooled <= earlier.pooled
   }
@@ -630,7 +674,7 @@ spec fn Regulator.only_made_loans(self, before: Regulator) -> Bool {
 // Whether a waiting core that had nothing `before` has one loan or is still paused, and any other
 // core is running with what it had.
 spec fn Regulator.has_served(self, account: Account, before: Account) -> Bool {
-  if not account.is_waiting() or before.borrowed > 0 {
+  if not account.is_waiting or before.borrowed > 0 {
     return account.borrowed == before.borrowed and not account.is_paused
   }
 
@@ -674,7 +718,7 @@ pub spec fn Regulator.filled_in_line(self, bookings: [Booking?]) -> Bool {
   bookings.size == @accounts.size and every later, core in @line {
     every earlier in 0..later {
       if @accounts[@line[earlier]].is_short_of(bookings[@line[earlier]]) {
-        @accounts[core].borrowed <= if @accounts[core].is_waiting() { @loan_size } else { 0 }
+        @accounts[core].borrowed <= if @accounts[core].is_waiting { @loan_size } else { 0 }
       }
     }
   }

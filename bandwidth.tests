@@ -322,6 +322,141 @@ test "a core that doesn't exist can't book" {
   }) fails tasks.StopReport { .. }
 }
 
+test "a core that finishes early donates the rest of its budget, even in the first period" {
+  var regulator = regulator_of([60, 40], loan_size: 10)
+  regulator.finish_early(0, 25)
+  expect regulator.limits() == [25, 40] and regulator.grants() == [60, 40]
+  expect regulator.accounts[0].donation() == 35 and regulator.pool() == 35
+
+  expect regulator.on_overflow(1, 40) == :run(10)
+  expect regulator.grants() == [50, 50] and regulator.pool() == 25
+}
+
+test "a core may have work again and finish again, and its donation is the highest it has been" {
+  var regulator = regulator_of([60, 40], loan_size: 10)
+  regulator.finish_early(0, 25)
+  expect regulator.on_overflow(1, 40) == :run(10)
+  expect regulator.on_overflow(0, 25) == :run(25) and regulator.pool() == 0
+
+  regulator.finish_early(0, 30)
+  expect regulator.limits() == [30, 50] and regulator.pool() == 20
+  expect regulator.accounts[0].donation() == 35
+}
+
+test "finishing at the limit or past it changes nothing" {
+  var regulator = regulator_of([60, 40], loan_size: 10)
+  for count in [60, 75, (1 << 48) - 1] {
+    regulator.finish_early(0, count)
+    expect regulator.limits() == [60, 40] and regulator.pool() == 0
+  }
+}
+
+test "a core that doesn't exist can't finish early" {
+  sim.allow_panics(1)
+  expect tasks.isolated(() => {
+    var regulator = regulator_of([60, 40], loan_size: 10)
+    regulator.finish_early(2, 0)
+    regulator.pool()
+  }) fails tasks.StopReport { .. }
+}
+
+test "finishing early adds to the predicted leftovers, and changes no prediction" {
+  var regulator = regulator_of([60, 40], loan_size: 10)
+  regulator.start_period([0, 40])
+  expect regulator.limits() == [30, 40] and regulator.pool() == 30
+
+  regulator.finish_early(0, 8)
+  expect regulator.limits() == [8, 40] and regulator.accounts[0].predicted == 30
+  expect regulator.accounts[0].donation() == 52 and regulator.pool() == 52
+
+  regulator.start_period([8, 40])
+  expect regulator.limits() == [19, 40]
+  expect regulator.accounts[0].donation() == 41 and regulator.pool() == 41
+}
+
+test "a core that finishes early gives up what it booked, but keeps its loan and its next booking" {
+  var regulator = regulator_of([60, 40], loan_size: 10)
+  regulator.book_all([85, 10])
+  regulator.start_period([0, 40])
+  expect regulator.limits() == [85, 10] and regulator.pool() == 5
+
+  regulator.book(0, 50)
+  regulator.finish_early(0, 20)
+  expect regulator.limits() == [45, 10] and regulator.pool() == 45
+  expect regulator.accounts[0].borrowed == 25
+
+  regulator.start_period([20, 10])
+  expect regulator.limits() == [50, 10] and regulator.pool() == 40
+}
+
+test "loans go back to a lower-numbered donor once it has finished early" {
+  var regulator = regulator_of([30, 30, 40], loan_size: 10)
+  regulator.book(1, 0)
+  regulator.start_period([30, 0, 40])
+  expect regulator.on_overflow(2, 40) == :run(10) and regulator.lent() == [0, 10, 0]
+
+  regulator.finish_early(0, 26)
+  expect regulator.on_overflow(2, 50) == :run(10)
+  expect regulator.lent() == [4, 16, 0] and regulator.pool() == 14
+}
+
+test "a core can give up the budget that it was promised after a pause" {
+  var regulator = regulator_of([60, 40], loan_size: 10)
+  regulator.run_until_paused(1)
+  regulator.start_period([60, 40])
+  regulator.finish_early(1, 5)
+  expect regulator.limits() == [60, 5] and regulator.pool() == 35
+}
+
+test "a protected core that finishes early gives up nothing" {
+  reservations = [Reservation { budget: 60, is_protected: true }, Reservation { budget: 40 }]
+  var regulator = Regulator.new(100, reservations, loan_size: 10)
+  regulator.finish_early(0, 25)
+  expect regulator.limits() == [60, 40] and regulator.accounts[0].donation() == 0
+  expect regulator.on_overflow(1, 40) == :pause
+}
+
+test "a paused core has nothing to give up, whatever count it finishes with" {
+  var regulator = regulator_of([60, 40], loan_size: 10)
+  regulator.run_until_paused(1)
+  regulator.finish_early(1, each(0, 25, 40, 41))
+  expect regulator.limits() == [60, 40] and regulator.pauses() == [false, true]
+}
+
+test "what a core gives up resumes the paused cores at once, in the line's order" {
+  (count, limits, pool) = each((56, [10, 14, 0], 0), (45, [10, 20, 5], 0), (25, [20, 20, 10], 5))
+  var regulator = regulator_of([60, 10, 10, 0], loan_size: 10)
+  regulator.finish_early(0, 59)
+  expect regulator.on_overflow(1, 10) == :run(1)
+  regulator.start_period([59, 11, 10, 0])
+  expect regulator.line == [0, 2, 3, 1]
+
+  for core in 1..4 { regulator.run_until_paused(core) }
+  regulator.finish_early(0, count)
+  expect regulator.accounts[1..].map(account => account.limit()) == limits
+  expect regulator.pauses() == [false, count >= 45, false, count == 56]
+  expect regulator.pool() == pool
+}
+
+test "a core that slipped past its limit stays paused until its loans cover that" {
+  var regulator = regulator_of([30, 30, 40], loan_size: 10)
+  expect regulator.on_overflow(2, 65) == :pause
+
+  regulator.finish_early(0, 18)
+  expect regulator.limits() == [18, 30, 52] and regulator.accounts[2].is_paused
+
+  regulator.finish_early(1, 0)
+  expect regulator.limits() == [18, 0, 72] and not regulator.accounts[2].is_paused
+}
+
+test "the largest total can be given up to a paused core" {
+  most = (1 << 48) - 1
+  var regulator = regulator_of([0, most], loan_size: each(1, most))
+  expect regulator.on_overflow(0, most - 1) == :pause
+  regulator.finish_early(1, 0)
+  expect regulator.on_overflow(0, most - 1) == :run(1) and regulator.on_overflow(1, 0) == :pause
+}
+
 type Few = Int where 0 <= it <= 40
 type CoreNumber = Int where 0 <= it < 4
 
@@ -332,6 +467,7 @@ type Step =
   | exhaust(CoreNumber)
   | overflow(CoreNumber, Few)
   | book(CoreNumber, Few)
+  | finish(CoreNumber, Few)
 
 test "it agrees with a regulator that hands out tokens" (
   cores: [(Few, Bool); 4],
@@ -354,6 +490,10 @@ test "it agrees with a regulator that hands out tokens" (
         regulator.book(core, accesses)
         plain.cores[core].booking = accesses
       }
+      :finish(core, count) => {
+        regulator.finish_early(core, count)
+        plain.finish_early(core, count)
+      }
     }
 
     expect regulator.grants().sum() == total and regulator.pool() == plain.pool.size
@@ -363,6 +503,8 @@ test "it agrees with a regulator that hands out tokens" (
       expect account.predicted == plain.cores[core].predicted
       expect account.is_paused == plain.cores[core].is_paused
       expect account.pooled == plain.pool.count(donor => donor == core)
+      expect account.lent == plain.cores[core].lent_this_period
+      expect account.donation() == plain.cores[core].donation
     }
   }
 }

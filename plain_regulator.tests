@@ -13,6 +13,9 @@ pub data PlainCore {
   lent: Int = 0,
 
   borrowed_this_period: Int = 0,
+  lent_this_period: Int = 0,
+  donation: Int = 0,
+  refused_count: Int = 0,
   booking: Int? = none,
 }
 
@@ -40,6 +43,9 @@ pub fn PlainRegulator.start_period(edit self, counts: [Int]) {
   @pool.clear()
   for number, edit core in @cores {
     core.borrowed_this_period = 0
+    core.lent_this_period = 0
+    core.donation = 0
+    core.refused_count = 0
     used = counts[number]
     core.predicted = if core.is_paused {
       core.budget
@@ -54,6 +60,7 @@ pub fn PlainRegulator.start_period(edit self, counts: [Int]) {
     core.tokens = core.budget
     while not core.is_protected and core.tokens > core.predicted {
       core.tokens -= 1
+      core.donation += 1
       @pool.push(number)
     }
   }
@@ -73,9 +80,25 @@ pub fn PlainRegulator.start_period(edit self, counts: [Int]) {
   }
 }
 
+pub fn PlainRegulator.finish_early(edit self, number: Int, count: Int) {
+  edit core = @cores[number]
+  if core.is_protected or core.is_paused { return }
+  while core.tokens - core.borrowed_this_period > count {
+    core.tokens -= 1
+    @pool.push(number)
+  }
+
+  @pool.sort()
+  core.donation = max(core.donation, core.lent_this_period + @pool.count(donor => donor == number))
+
+  for other in copy @line {
+    if @cores[other].is_paused { @ask_again(other) }
+  }
+}
+
 fn PlainRegulator.ask_again(edit self, number: Int) {
   @cores[number].is_paused = false
-  _ = @allows(number, count: 0)
+  _ = @allows(number, @cores[number].refused_count)
 }
 
 fn PlainRegulator.borrow_token(edit self, number: Int) {
@@ -84,6 +107,7 @@ fn PlainRegulator.borrow_token(edit self, number: Int) {
   @cores[number].borrowed += 1
   @cores[number].borrowed_this_period += 1
   @cores[donor].lent += 1
+  @cores[donor].lent_this_period += 1
 }
 
 // Whether a core that has made `count` accesses may make another.
@@ -96,6 +120,7 @@ pub fn PlainRegulator.allows(edit self, number: Int, count: Int) -> Bool {
       for _ in 0..min(@loan_size, @pool.size) { @borrow_token(number) }
     } else {
       @cores[number].is_paused = true
+      @cores[number].refused_count = count
     }
   }
 
