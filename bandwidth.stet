@@ -43,6 +43,8 @@ pub type Account {
   pub readonly lent: Accesses = 0,    // The part of its donation that other cores have taken.
   pub readonly borrowed: Accesses = 0,
   pub readonly is_paused: Bool = false,
+  pub readonly was_paused: Bool = false,  // Whether it has been paused at any time in this period.
+
   donated: Accesses = 0,     // The most that `lent` and `pooled` have added up to.
   paused_at: Accesses = 0,   // Its count when it was last paused, which may be past its limit.
   is_waiting: Bool = false,  // Whether it needed a loan, when paused cores were last served.
@@ -52,6 +54,8 @@ pub type Account {
 
   // Only what's donated is lent, and that comes out of the core's own budget.
   claim @lent + @pooled <= @donated <= @budget and @predicted <= @budget
+
+  claim if @is_paused { @was_paused }
 
 // The most that the core has had lent or in the pool at once, in this period.
 pub fn Account.donation(self) -> Int {
@@ -83,12 +87,13 @@ pub spec fn Account.is_new_for(self, reservation: Reservation) -> Bool {
     and @limit() == @budget
     and @donation() == 0
     and not @is_paused
+    and not @was_paused
 }
 
 fn Account.next_period(self, count: Accesses, booking: Booking?) -> Account {
   predicted: Accesses = match booking {
-    some(booked) if not @is_paused => min(booked, @budget)
-    else => forecast.next(@budget, @predicted, count, @is_paused)
+    some(booked) if not @was_paused => min(booked, @budget)
+    else => forecast.next(@budget, @predicted, count, @was_paused)
   }
 
   donated: Accesses = if @is_protected { 0 } else { @budget - predicted }
@@ -280,7 +285,7 @@ pub fn Regulator.start_period(edit self, counts: [Accesses]) {
 
   // A wrong prediction can't starve a core for a second period.
   claim every core, account in @accounts {
-    if (old @accounts)[core].is_paused {
+    if (old @accounts)[core].was_paused {
       account.predicted == account.budget and account.limit() >= account.budget
     }
   }
@@ -290,7 +295,7 @@ pub fn Regulator.start_period(edit self, counts: [Accesses]) {
   claim every core, account in @accounts {
     if (old @bookings)[core] is some(booked) {
       account.limit() >= min(booked, account.budget)
-        and ((old @accounts)[core].is_paused or account.predicted == min(booked, account.budget))
+        and ((old @accounts)[core].was_paused or account.predicted == min(booked, account.budget))
     }
   }
 
@@ -301,7 +306,7 @@ pub fn Regulator.start_period(edit self, counts: [Accesses]) {
 
   // An idle core that hasn't booked can't hoard its budget, since its prediction halves.
   claim every core, before in old @accounts {
-    if (old @bookings)[core] is none and counts[core] == 0 and not before.is_paused {
+    if (old @bookings)[core] is none and counts[core] == 0 and not before.was_paused {
       @accounts[core].predicted <= before.predicted / 2
     }
   }
@@ -310,7 +315,7 @@ pub fn Regulator.start_period(edit self, counts: [Accesses]) {
   claim every core, before in old @accounts {
     if (old @bookings)[core] is none
         and counts[core] <= before.predicted / 2
-        and not before.is_paused {
+        and not before.was_paused {
       @accounts[core].predicted <= before.predicted * 4 / 5
     }
   }
@@ -608,7 +613,10 @@ inline fn Regulator.borrow_or_pause(edit self, core: Size, wanted: Size) {
   // usual case needs no division.
   in_whole_loans = if wanted <= @loan_size { @loan_size } else { wanted.round_up(@loan_size) }
 
-  if @borrow(core, most: in_whole_loans) < wanted { @accounts[core].is_paused = true }
+  if @borrow(core, most: in_whole_loans) < wanted {
+    @accounts[core].was_paused = true
+    @accounts[core].is_paused = true
+  }
 }
 
 // Lends a core `most`, or all of the pool if that's less, and returns how much that was.

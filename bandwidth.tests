@@ -449,6 +449,31 @@ test "a core that slipped past its limit stays paused until its loans cover that
   expect regulator.limits() == [18, 0, 72] and not regulator.accounts[2].is_paused
 }
 
+test "a core that was paused has its whole budget in the next period, even if it was resumed" {
+  var regulator = regulator_of([60, 10, 30], loan_size: 10)
+  regulator.start_period([0, 10, 30])
+  for core in [1, 0] { regulator.run_until_paused(core) }
+  regulator.finish_early(2, 0)
+  expect regulator.limits() == [40, 50, 0] and regulator.pauses() == [false, false, false]
+
+  if each(false, true) { regulator.book(0, 5) }
+  regulator.start_period([30, 50, 0])
+  expect regulator.accounts[0].limit() == 60
+
+  regulator.start_period([0, 10, 0])
+  expect regulator.accounts[0].limit() == 30
+}
+
+test "a core with no budget that was resumed isn't waiting for the next period's first loan" {
+  var regulator = regulator_of([0, 40], loan_size: 10)
+  regulator.run_until_paused(0)
+  regulator.finish_early(1, 0)
+  expect regulator.limits() == [10, 0]
+
+  regulator.start_period([10, 0])
+  expect regulator.limits() == [0, 20] and regulator.pauses() == [false, false]
+}
+
 test "the largest total can be given up to a paused core" {
   most = (1 << 48) - 1
   var regulator = regulator_of([0, most], loan_size: each(1, most))

@@ -15,7 +15,7 @@ pub data PlainCore {
   borrowed_this_period: Int = 0,
   lent_this_period: Int = 0,
   donation: Int = 0,
-  refused_count: Int = 0,
+  refused_count: Int? = none,  // Its count when it was last paused in this period.
   booking: Int? = none,
 }
 
@@ -45,9 +45,8 @@ pub fn PlainRegulator.start_period(edit self, counts: [Int]) {
     core.borrowed_this_period = 0
     core.lent_this_period = 0
     core.donation = 0
-    core.refused_count = 0
     used = counts[number]
-    core.predicted = if core.is_paused {
+    core.predicted = if core.refused_count.take() is not none {
       core.budget
     } else if core.booking is some(booked) {
       min(core.budget, booked)
@@ -98,7 +97,7 @@ pub fn PlainRegulator.finish_early(edit self, number: Int, count: Int) {
 
 fn PlainRegulator.ask_again(edit self, number: Int) {
   @cores[number].is_paused = false
-  _ = @allows(number, @cores[number].refused_count)
+  _ = @allows(number, @cores[number].refused_count else 0)
 }
 
 fn PlainRegulator.borrow_token(edit self, number: Int) {
