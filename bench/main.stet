@@ -67,6 +67,27 @@ fn time_bookings(cores: Size, periods: Size) {
   )
 }
 
+// Half of the cores finish early, each with one loan's worth left. The others may be paused first.
+fn time_early_finishes(cores: Size, periods: Size, has_pauses: Bool) {
+  reservations = List.filled(cores, Reservation { budget: 50_000 })
+  var regulator = Regulator.new(cores * 50_000, reservations, loan_size: 10_000)
+  counts = List.filled(cores, Accesses(50_000))  // So no period starts with a donation.
+
+  start = Clock.monotonic()
+  for _ in 0..periods {
+    if has_pauses {
+      for core in 1..cores by 2 { _ = regulator.on_overflow(core, 50_000) }
+    }
+
+    for core in 0..cores by 2 { regulator.finish_early(core, 40_000) }
+    regulator.start_period(counts)
+  }
+
+  nanoseconds = 1e9 * (Clock.monotonic() - start).float_seconds() / F64(periods * cores / 2)
+  paused = if has_pauses { "half" } else { "none" }
+  Console.print("{cores} cores: {nanoseconds.to_fixed(0)} ns an early finish, with {paused} paused")
+}
+
 // Every fourth core plays back, and the rest render at different rates.
 fn time_simulation(core_count: Size, policy: Policy, time: RunTime) {
   shot = Playback { rate: 150, frame_interval: 1s / 24, frame_sizes: [3_200_000, 2_000_000] }
@@ -99,6 +120,11 @@ fn main() {
   time_shuffled_line(4096, periods: 1000)
   time_shuffled_line(65_536, periods: 50)
   time_bookings(4096, periods: 10_000)
+  for has_pauses in [false, true] {
+    time_early_finishes(4, periods: 10_000_000, has_pauses)
+    time_early_finishes(4096, periods: 50, has_pauses)
+  }
+
   for policy in [Policy.sharing, Policy.booking] {
     time_simulation(4, policy, 1h)
     time_simulation(64, policy, 1m)
