@@ -46,7 +46,7 @@ pub type Account {
   pub readonly was_paused: Bool = false,  // Whether it has been paused at any time in this period.
 
   donated: Accesses = 0,     // The most that `lent` and `pooled` have added up to.
-  paused_at: Accesses = 0,   // Its count when it was last paused, which may be past its limit.
+  asked_at: Accesses = 0,    // Its count when it last asked for a loan.
   is_waiting: Bool = false,  // Whether it needed a loan, when paused cores were last served.
 }
   // A protected core never has its budget lent away, or even offered.
@@ -55,7 +55,10 @@ pub type Account {
   // Only what's donated is lent, and that comes out of the core's own budget.
   claim @lent + @pooled <= @donated <= @budget and @predicted <= @budget
 
-  claim if @is_paused { @was_paused }
+  // A paused core has nothing left.
+  claim if @is_paused {
+    @was_paused and @asked_at >= @budget - @lent - @pooled + @borrowed
+  }
 
 // The most that the core has had lent or in the pool at once, in this period.
 pub fn Account.donation(self) -> Int {
@@ -283,6 +286,11 @@ pub fn Regulator.start_period(edit self, counts: [Accesses]) {
     account.is_protected or account.pooled + account.lent == account.budget - account.predicted
   }
 
+  // Nothing else is, so no donation carries over, and nor does the record of a pause.
+  claim every account in @accounts {
+    account.donation() == account.pooled + account.lent and account.was_paused == account.is_paused
+  }
+
   // A wrong prediction can't starve a core for a second period.
   claim every core, account in @accounts {
     if (old @accounts)[core].was_paused {
@@ -337,6 +345,10 @@ pub fn Regulator.start_period(edit self, counts: [Accesses]) {
 // Makes the loans that are due as a period starts, which uses up the bookings.
 fn Regulator.make_opening_loans(edit self) {
   proved require every account in @accounts { account.borrowed == 0 and not account.is_paused }
+  proved require every account in @accounts {
+    if account.is_waiting { account.budget == 0 and account.asked_at == 0 }
+  }
+
   claim @only_made_loans(old self) and every booking in @bookings { booking is none }
   claim @served_in_line(old @bookings) and @served_first_in_line()
   claim @honored(old @bookings) and @filled_in_line(old @bookings)
@@ -454,13 +466,9 @@ fn Regulator.serve_waiting_cores(edit self) {
     every core, account in @accounts { account.borrowed == (old @accounts)[core].borrowed }
   }
 
-  // None gets its loan while one that's ahead of it in the line is left paused.
-  claim every later, core in @line {
-    every earlier in 0..later {
-      if @accounts[@line[earlier]].is_paused {
-        @accounts[core].borrowed == (old @accounts)[core].borrowed
-      }
-    }
+  claim @passed_no_paused_core(old self) and @drew_in_order(old self)
+  claim every place, core in @line {
+    if @accounts[core].is_paused and not (old self).is_pool_empty() { @lent_up_to(place, old self) }
   }
 
   claim never panics
@@ -479,7 +487,7 @@ fn Regulator.serve_waiting_cores(edit self) {
     core = @line[place]
     proof line.stands_once(@line, place)
     if @accounts[core].is_waiting {
-      wanted = @accounts[core].paused_at + 1 - @accounts[core].limit()
+      wanted = @accounts[core].asked_at + 1 - @accounts[core].limit()
       if wanted > 0 { @borrow_or_pause(core, wanted) }
     }
   }
@@ -506,9 +514,18 @@ pub fn Regulator.on_overflow(edit self, core: Size, count: Accesses) -> Verdict 
   claim if (old @accounts)[core].is_paused { identical(self, old self) }
   claim @only_affected(core, old self)
 
-  // Predictions, and so donations, only change as a period starts, and so does the line.
-  claim @has_predictions_of(old self) and @line == old @line
+  // No prediction, donation or booking changes, and nor does the line.
+  claim @has_predictions_of(old self) and @has_donations_of(old self) and @line == old @line
   claim @bookings == old @bookings
+
+  // A pause is remembered, and so is its count.
+  claim every other, account in @accounts {
+    earlier = (old @accounts)[other]
+    account.was_paused == (earlier.was_paused or account.is_paused)
+      and if account.is_paused {
+        account.asked_at == if earlier.is_paused { earlier.asked_at } else { count }
+      }
+  }
 
   // No other core borrows, and no loan is taken back.
   claim every other, account in @accounts {
@@ -555,14 +572,20 @@ pub fn Regulator.on_overflow(edit self, core: Size, count: Accesses) -> Verdict 
   @accounts[core].pooled = 0
 
   wanted = count + 1 - @accounts[core].limit()
-  if wanted > 0 { @borrow_or_pause(core, wanted) }
+  if wanted > 0 {
+    @accounts[core].asked_at = count
+    @borrow_or_pause(core, wanted)
+  }
 
   // This is why a verdict's number fits in a counter.
-  prove @accounts[core].grant() <= @total
+  proof grant_is_within_total(self, core)
 
-  if not @accounts[core].is_paused { return :run(@accounts[core].limit() - count) }
-  @accounts[core].paused_at = count
-  :pause
+  if @accounts[core].is_paused { :pause } else { :run(@accounts[core].limit() - count) }
+}
+
+proof fn grant_is_within_total(regulator: Regulator, core: Size) {
+  require core < regulator.accounts.size
+  claim regulator.accounts[core].grant() <= regulator.total
 }
 
 // Says that a core has run out of work after `count` accesses in this period. It donates the rest
@@ -571,6 +594,54 @@ pub fn Regulator.on_overflow(edit self, core: Size, count: Accesses) -> Verdict 
 // account isn't paused.
 pub fn Regulator.finish_early(edit self, core: Size, count: Accesses) {
   require core < @accounts.size
+
+  spec before = (old @accounts)[core]
+  spec rest = max(before.limit() - before.borrowed - count, 0)
+  spec given_up = if before.is_protected or before.is_paused { 0 } else { rest }
+
+  // The core keeps the accesses that it has made, and no other core loses any.
+  claim @accounts[core].limit() >= min(count, before.limit())
+  claim every other, account in @accounts {
+    other == core or account.limit() >= (old @accounts)[other].limit()
+  }
+
+  // It donates exactly the rest of its own budget, and no other core donates.
+  claim if given_up == 0 { identical(self, old self) }
+  claim @accounts[core].limit() == before.limit() - given_up
+  claim every other, account in @accounts {
+    earlier = (old @accounts)[other]
+    account.lent + account.pooled
+        == earlier.lent + earlier.pooled + (if other == core { given_up } else { 0 })
+      and account.donation() == max(earlier.donation(), account.lent + account.pooled)
+  }
+
+  claim @has_predictions_of(old self) and @bookings == old @bookings and @line == old @line
+
+  // Only paused cores borrow, and no pause is forgotten.
+  claim every other, account in @accounts {
+    earlier = (old @accounts)[other]
+    account.was_paused == earlier.was_paused
+      and account.asked_at == earlier.asked_at
+      and if earlier.is_paused {
+        @has_answered_again(account, earlier)
+      } else {
+        not account.is_paused and account.borrowed == earlier.borrowed
+      }
+  }
+
+  // A core is only resumed with more than it had, and only stays paused if the pool is empty.
+  claim every other, account in @accounts {
+    earlier = (old @accounts)[other]
+    if earlier.is_paused {
+      if account.is_paused { @is_pool_empty() } else { account.limit() > earlier.limit() }
+    }
+  }
+
+  // The loans go in the line's order, and come from the lowest-numbered donor first.
+  claim @passed_no_paused_core(old self) and @drew_in_order(old self)
+  claim every place, other in @line {
+    if @accounts[other].is_paused and given_up > 0 { @lent_up_to(place, old self) }
+  }
 
   claim never panics
   claim never allocates
@@ -591,6 +662,7 @@ pub fn Regulator.finish_early(edit self, core: Size, count: Accesses) {
 // all of it and is paused. A call here would add half to the cost of an overflow, so it's inline.
 inline fn Regulator.borrow_or_pause(edit self, core: Size, wanted: Size) {
   proved require core < @accounts.size and 0 < wanted <= 1 << 48 and not @accounts[core].is_paused
+  proved require wanted == @accounts[core].asked_at + 1 - @accounts[core].limit()
 
   spec had = (old @accounts)[core].borrowed
 
@@ -621,7 +693,7 @@ inline fn Regulator.borrow_or_pause(edit self, core: Size, wanted: Size) {
 
 // Lends a core `most`, or all of the pool if that's less, and returns how much that was.
 inline fn Regulator.borrow(edit self, core: Size, most: Booking) -> Accesses {
-  proved require core < @accounts.size and most > 0
+  proved require core < @accounts.size and most > 0 and not @accounts[core].is_paused
 
   claim @only_made_loans(old self) and @only_affected(core, old self) and @drew_in_order(old self)
   claim @accounts[core].is_paused == (old @accounts)[core].is_paused and @bookings == old @bookings
@@ -674,19 +746,50 @@ spec fn Regulator.only_made_loans(self, before: Regulator) -> Bool {
     earlier = before.accounts[core]
     account.predicted == earlier.predicted
       and account.is_waiting == earlier.is_waiting
+      and account.was_paused == (earlier.was_paused or account.is_paused)
+      and account.asked_at == earlier.asked_at
+      and account.donated == earlier.donated
       and account.pooled + account.lent == earlier.pooled + earlier.lent
       and account.pooled <= earlier.pooled
   }
 }
 
-// Whether a waiting core that had nothing `before` has one loan or is still paused, and any other
-// core is running with what it had.
+// Whether a waiting core that had nothing left `before` has been answered, and any other core is
+// running with what it had.
 spec fn Regulator.has_served(self, account: Account, before: Account) -> Bool {
-  if not account.is_waiting or before.borrowed > 0 {
+  if not account.is_waiting or before.limit() > before.asked_at {
     return account.borrowed == before.borrowed and not account.is_paused
   }
 
-  account.is_paused == (account.borrowed == 0) and @is_one_loan(account.borrowed)
+  @has_answered_again(account, before)
+}
+
+// Whether a core has had the fewest whole loans since `before` that take it past the count that
+// paused it, or else all of the pool. It's paused exactly if that was too little.
+pub spec fn Regulator.has_answered_again(self, account: Account, before: Account) -> Bool {
+  loan = account.borrowed - before.borrowed
+  account.is_paused == (account.limit() <= before.asked_at)
+    and account.limit() <= before.asked_at + @loan_size
+    and loan >= 0
+    and ((loan >= @loan_size and loan % @loan_size == 0) or @is_pool_empty())
+}
+
+// Whether no core has borrowed since `before` while one that's ahead of it is left paused.
+pub spec fn Regulator.passed_no_paused_core(self, before: Regulator) -> Bool {
+  @accounts.size == before.accounts.size and every later, core in @line {
+    every earlier in 0..later {
+      if @accounts[@line[earlier]].is_paused {
+        @accounts[core].borrowed == before.accounts[core].borrowed
+      }
+    }
+  }
+}
+
+// Whether the core at that place in the line, or one ahead of it, has borrowed since `before`.
+pub spec fn Regulator.lent_up_to(self, place: Int, before: Regulator) -> Bool {
+  place < @line.size and @accounts.size == before.accounts.size and any ahead in 0..=place {
+    @accounts[@line[ahead]].borrowed > before.accounts[@line[ahead]].borrowed
+  }
 }
 
 spec fn Regulator.is_one_loan(self, amount: Int) -> Bool {
@@ -780,4 +883,9 @@ pub spec fn Regulator.served_first_in_line(self) -> Bool {
 pub spec fn Regulator.has_predictions_of(self, other: Regulator) -> Bool {
   @accounts.size == other.accounts.size
     and every core, account in @accounts { account.predicted == other.accounts[core].predicted }
+}
+
+pub spec fn Regulator.has_donations_of(self, other: Regulator) -> Bool {
+  @accounts.size == other.accounts.size
+    and every core, account in @accounts { account.donation() == other.accounts[core].donation() }
 }

@@ -79,6 +79,7 @@ fn Cpu.advance(edit self, core: Size, edit regulator: Regulator, jump: Jump, now
   claim if (old self).obeys((old regulator).accounts[core]) { @obeys(regulator.accounts[core]) }
   claim @has_counted_since(old self)
   claim regulator.has_settings_of(old regulator) and regulator.has_predictions_of(old regulator)
+  claim regulator.has_donations_of(old regulator)
   claim regulator.only_affected(core, old regulator)
     and regulator.bookings == old regulator.bookings
 
@@ -138,6 +139,11 @@ pub type Machine {
 
   // A booking is only made just before its period starts.
   claim every booking in @regulator.bookings { booking is none }
+
+  // No simulated core finishes early, so only predicted leftovers are donated.
+  claim every account in @regulator.accounts {
+    account.donation() <= account.budget - account.predicted
+  }
 
   // The totals never show a loan from a protected core, or a loan that has no lender.
   claim every core, cpu in @cpus {
@@ -389,6 +395,7 @@ fn Machine.run_to_next_event(edit self, end: Int) {
   for place in 0..@cpus.size {
     invariant @regulator.has_settings_of(old @regulator)
     invariant @regulator.has_predictions_of(old @regulator)
+    invariant @regulator.has_donations_of(old @regulator)
     invariant every other, each in @cpus { each.has_counted_since((old @cpus)[other]) }
 
     // One core's overflow leaves every core's counter right, and resumes none that's paused.

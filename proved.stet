@@ -2,19 +2,26 @@
 import ./bandwidth { Accesses, Account, Booking, Regulator, Verdict }
 import ./line { borrowed_by, is_in_order, is_stable, tied_at }
 
-pub type Call = start_period(List<Accesses>) | on_overflow(Size, Accesses) | book(Size, Booking)
+pub type Call =
+  | start_period(List<Accesses>)
+  | on_overflow(Size, Accesses)
+  | book(Size, Booking)
+  | finish_early(Size, Accesses)
 
-// Books a period for a core and starts it. The other cores overflow first, and then this one asks
-// to go on after `count` accesses.
+// What a core can do within a period, at some count.
+pub type Event = overflow(Accesses) | finish(Accesses)
+
+// Books a period for a core and starts it. The other cores overflow or finish early first, and then
+// this one asks to go on after `count` accesses.
 pub fn verdict_after_booking(
   edit regulator: Regulator,
   core: Size,
   booked: Booking,
   counts: [Accesses],
-  overflows: [(Size, Accesses)],
+  events: [(Size, Event)],
   count: Accesses,
 ) -> Verdict {
-  require core < regulator.accounts.size and every overflow in overflows { overflow.0 != core }
+  require core < regulator.accounts.size and every event in events { event.0 != core }
 
   // It can use what it booked, up to its budget, whatever the others did.
   spec promised = min(booked, (old regulator).accounts[core].budget)
@@ -23,19 +30,22 @@ pub fn verdict_after_booking(
 
   regulator.book(core, booked)
   regulator.start_period(counts)
-  for (other, other_count) in overflows {
+  for (other, event) in events {
     invariant if promised > 0 {
       not regulator.accounts[core].is_paused and regulator.accounts[core].limit() >= promised
     }
 
-    _ = regulator.on_overflow(other, other_count)
+    match event {
+      :overflow(other_count) => _ = regulator.on_overflow(other, other_count)
+      :finish(other_count) => regulator.finish_early(other, other_count)
+    }
   }
 
   regulator.on_overflow(core, count)
 }
 
-// Makes the calls until a paused core with no budget gets a loan, and counts the periods that had a
-// donation and left it paused.
+// Makes the calls until a paused core with no budget gets a loan, and counts the later periods that
+// had a donation, as they started or from an early finish, and left it paused.
 pub fn periods_passed_over(edit regulator: Regulator, core: Size, calls: [Call]) -> Size {
   require core < regulator.accounts.size
   require regulator.accounts[core].is_paused and regulator.accounts[core].budget == 0
@@ -43,7 +53,7 @@ pub fn periods_passed_over(edit regulator: Regulator, core: Size, calls: [Call])
   // It gets a loan within as many periods that have a donation as there are cores.
   claim result < regulator.accounts.size
 
-  var missed = 0
+  var missed = 0, awaits_donation = false  // Whether this period is yet to be counted.
   for call in calls {
     invariant regulator.has_settings_of(old regulator) and regulator.accounts[core].is_paused
     invariant missed >= 0
@@ -53,11 +63,23 @@ pub fn periods_passed_over(edit regulator: Regulator, core: Size, calls: [Call])
       or (regulator.accounts[core].borrowed == 0
         and missed + next_place(core, regulator.line, regulator.accounts) < regulator.accounts.size)
 
+    invariant if awaits_donation {
+      regulator.accounts[core].borrowed == 0
+        and missed + place_of(core, regulator.line) < regulator.accounts.size
+        and every account in regulator.accounts { account.donation() == 0 }
+    }
+
     spec before = regulator
+    had = regulator.accounts[core].borrowed
     match call {
       :book(other, accesses) => regulator.book(other, accesses)
       :on_overflow(other, count) => {
         _ = regulator.on_overflow(other, count)
+        proof borrowing_only_helps(core, regulator.line, regulator.accounts, before.accounts)
+      }
+      :finish_early(other, count) => {
+        regulator.finish_early(other, count)
+        if regulator.accounts[core].borrowed > had { break }
         proof borrowing_only_helps(core, regulator.line, regulator.accounts, before.accounts)
       }
       :start_period(counts) => {
@@ -70,11 +92,15 @@ pub fn periods_passed_over(edit regulator: Regulator, core: Size, calls: [Call])
           takes_next_place(core, regulator.line, before.line, before.accounts)
         }
 
-        if regulator.accounts.any(account => account.donation() > 0) {
-          proof is_behind_a_borrower(core, regulator)
-          missed += 1
-        }
+        prove missed + place_of(core, regulator.line) < regulator.accounts.size
+        awaits_donation = true
       }
+    }
+
+    if awaits_donation and regulator.accounts.any(account => account.donation() > 0) {
+      proof is_behind_a_borrower(core, regulator)
+      missed += 1
+      awaits_donation = false
     }
   }
 
@@ -117,10 +143,18 @@ proof fn keeps_place_in_tie(core: Size, line: [Size], accounts: [Account]) {
   prove ahead.size == next_place(core, line, accounts)
 }
 
-// If a core is left paused, some of what was donated has gone to a core that's ahead of it.
+// A core moves toward the front if one that's ahead of it has borrowed, and it hasn't.
 proof fn is_behind_a_borrower(core: Size, regulator: Regulator) {
-  require core < regulator.accounts.size and regulator.served_first_in_line()
-  require regulator.accounts[core].is_paused and regulator.accounts[core].borrowed == 0
-  require any account in regulator.accounts { account.pooled + account.lent > 0 }
+  require core < regulator.accounts.size and regulator.accounts[core].borrowed == 0
+  require every place, each in regulator.line {
+    if each == core {
+      any ahead in 0..=place { regulator.accounts[regulator.line[ahead]].borrowed > 0 }
+    }
+  }
+
   claim next_place(core, regulator.line, regulator.accounts) < place_of(core, regulator.line)
+
+  place = place_of(core, regulator.line)
+  prove place < regulator.line.size and regulator.line[place] == core
+  prove any ahead in regulator.line[..place] { borrowed_by(ahead, regulator.accounts) > 0 }
 }

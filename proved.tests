@@ -33,9 +33,32 @@ test "a core that books the whole pool in every period can't keep the paused cor
   expect regulator.accounts[core].borrowed == 5 and regulator.accounts[1].borrowed == 15
 }
 
+test "paused cores take turns when the only donations come from finishing early" {
+  budgets: List<Accesses> = [20, 1, 0, 0, 0]
+  var regulator = Regulator.new(21, budgets.map(budget => Reservation { budget }), loan_size: 5)
+
+  var calls = List<Call>()
+  for _ in 0..10 {
+    calls.extend([:book(0, 20), :start_period([15, 1, 0, 0, 0])])
+    for core in 1..5 { calls.push(:on_overflow(core, 21)) }
+    calls.push(:finish_early(0, 15))
+  }
+
+  core = each(2..5)
+  expect regulator.on_overflow(core, 0) == :pause
+  expect periods_passed_over(edit regulator, core, calls) == core - 1
+  expect regulator.accounts[core].borrowed == 5 and not regulator.accounts[core].is_paused
+}
+
 test "a core can use what it booked after another has taken all of the pool" {
   var regulator = Regulator.new(100, [Reservation { budget: 60 }, Reservation { budget: 40 }], 10)
-  verdict =
-    verdict_after_booking(edit regulator, 0, 45, counts: [0, 40], overflows: [(1, 100)], count: 5)
+  verdict = verdict_after_booking(
+    edit regulator,
+    0,
+    45,
+    counts: [0, 40],
+    events: [(1, :finish(5)), (1, :overflow(100))],
+    count: 5,
+  )
   expect verdict == :run(40) and regulator.pool() == 0
 }
