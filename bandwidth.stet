@@ -709,6 +709,7 @@ inline fn Regulator.borrow(edit self, core: Size, most: Booking) -> Accesses {
 
   var drawn = 0
   while drawn < most and @first_donor < @accounts.size {
+    // What's been drawn counts as lent, but is in no core's grant until the loop ends.
     invariant @accounts.sum(account => account.lent)
       == (old @accounts).sum(account => account.lent) + drawn
     invariant @accounts.sum(account => account.grant()) + drawn == @total

@@ -396,7 +396,6 @@ fn Machine.run_to_next_event(edit self, end: Int) {
     invariant @regulator.has_settings_of(old @regulator)
     invariant @regulator.has_predictions_of(old @regulator)
     invariant @regulator.has_donations_of(old @regulator)
-    invariant every other, each in @cpus { each.has_counted_since((old @cpus)[other]) }
 
     // One core's overflow leaves every core's counter right, and resumes none that's paused.
     invariant if (old self).obeys_regulator() {

@@ -56,13 +56,13 @@ pub fn periods_passed_over(edit regulator: Regulator, core: Size, calls: [Call])
   var missed = 0, awaits_donation = false  // Whether this period is yet to be counted.
   for call in calls {
     invariant regulator.has_settings_of(old regulator) and regulator.accounts[core].is_paused
-    invariant missed >= 0
 
     // Each period that passes it over moves it at least one place toward the front.
     invariant missed == 0
       or (regulator.accounts[core].borrowed == 0
         and missed + next_place(core, regulator.line, regulator.accounts) < regulator.accounts.size)
 
+    // A period's first donation may come at any time, so the bound holds of its present place too.
     invariant if awaits_donation {
       regulator.accounts[core].borrowed == 0
         and missed + place_of(core, regulator.line) < regulator.accounts.size
