@@ -2,7 +2,7 @@
 
 A memory bandwidth regulator, and a simulated machine to try it on.
 
-Background renders can make playback stutter even from other cores, because all cores share the path to memory. The regulator gives each core a budget of memory accesses for each short period, pauses a core that runs out, and lends out what the others are predicted to leave unused. A core that knows what it will need can book it ahead.
+Background renders can make playback stutter even from other cores, because all cores share the path to memory. The regulator gives each core a budget of memory accesses for each short period, pauses a core that runs out, and lends out what the others are predicted to leave unused. A core that knows what it will need can book it ahead, and one that finishes early can give up the rest.
 
 In the demo, one core plays 240 frames while three others render:
 
@@ -85,7 +85,7 @@ fn main() {
 - **Donation.** A core donates the rest of its budget to the pool, unless it's protected. If playback can't afford to lose the rest of a period to a wrong prediction, have it book, or else protect it.
 - **Overflow.** The core takes back what's left of its own donation. Failing that it borrows `loan_size`, or all of the pool if that's less, and failing that it's paused. A loan comes from the lowest-numbered donor first, and from as many as it takes.
 - **The line.** As each period starts, the cores are lined up by what they borrowed in the last, least first, and ties keep their order. Cores that ask at the same moment are served in that order, and nothing is held back for one that hasn't asked or booked. So the line evens out equal renders, while a faster render asks sooner and may still borrow more.
-- **Resuming.** The next period resumes a paused core. If its budget is 0, it gets one of the period's first loans, in the new line's order, or else stays paused.
+- **Resuming.** The next period resumes a paused core, unless another's early finish does so first. If its budget is 0, it gets one of the period's first loans, in the new line's order, or else stays paused.
 
 ## Booking ahead
 
@@ -113,28 +113,56 @@ fn main() {
 - **The order** is the new line's. The first paused core with no budget gets its one loan, so that nobody waits for ever. Then the bookings are filled. Then each other paused core with no budget gets its loan, unless it got something by booking.
 - **Within the period,** a core that booked too little takes back its donation, borrows or is paused, like any other.
 
+## Finishing early
+
+Call `finish_early` at any time, with the core's count of accesses in this period, to say that it has run out of work. After that, set each counter to overflow at its account's limit, and resume each core whose account isn't paused. The simulator doesn't use this.
+
+```stet
+import studio/bandwidth { Regulator, Reservation }
+
+fn main() {
+  reservations = [Reservation { budget: 60 }, Reservation { budget: 40 }]
+  var regulator = Regulator.new(100, reservations, loan_size: 10)
+
+  // Core 0's frame came from the cache, after only 25 accesses.
+  regulator.finish_early(0, 25)
+  Console.print("the pool has {regulator.pool()}")  // That's 35.
+
+  // So core 1 gets a loan, where it would have been paused.
+  if regulator.on_overflow(1, 40) is :run(more) { Console.print("{more} more") }  // That's 10.
+}
+```
+
+- **The rest** is the core's limit, less what it has borrowed, less its count. That goes into the pool, and its limit falls by as much. If it's 0 or less, nothing changes. It includes what the core was predicted to need, booked or was promised after a pause. The core keeps any loan, and no prediction or booking changes.
+- **A protected core gives up nothing,** since its budget is never lent. Nor does a paused core, which has nothing left.
+- **Paused cores borrow at once,** in the line's order, as if the overflows that paused them came again. One that's resumed still has its whole budget in the next period.
+- **If the core has work again,** it overflows as usual, and takes back what's left, borrows or is paused. It may finish early again.
+- **Its `donation()`** is the highest that what it has lent, plus what it has in the pool, has been in this period.
+
 ## What's proved
 
 These hold for the regulator, after any sequence of calls:
 
 - A protected core lends nothing, and can always use its whole budget.
-- What's borrowed equals what's lent, and no core lends more than its predicted leftovers.
+- What's borrowed equals what's lent, and no core lends more than its predicted leftovers and what it gave up by finishing early.
 - The cores' grants add up exactly to the total. A donation counts in its donor's grant until it's borrowed. The cores' limits and `pool()` add up to the total too.
-- Nothing is donated in the first period, and a core's `donation()` covers all that it has lent or still has in the pool.
-- A core is never told to run past its grant. Once paused, it stays paused until a new period gives it accesses to make.
+- The first period starts with nothing donated. A core's `donation()` is the highest that what it has lent, plus what it has in the pool, has been in this period.
+- A core is never told to run past its grant. Once paused, it stays paused until a new period or another core's early finish gives it accesses to make.
 - A core is paused only when it has used its grant and the pool is empty.
 - An overflow below the limit changes nothing. No overflow lowers the core's own limit, or changes another core's limit or any prediction.
 - A core takes back what's left of its own donation before it borrows, and a loan never puts its limit more than `loan_size` past its count. An overflow that borrows gets whole loans, unless it empties the pool. It only draws on a donor once those with lower numbers have nothing left.
-- A core that was paused has its whole budget in the next period. A core that hasn't booked starts a period with at least what it used in the last, up to its budget.
+- A core that was paused starts the next period with its whole budget, even if it was resumed before then. A core that hasn't booked starts a period with at least what it used in the last, up to its budget.
 - If a core that hasn't booked made no accesses and wasn't paused, its prediction falls by at least half. If it made up to half as many as predicted, it falls by at least a fifth. All of an unprotected core's predicted leftovers are donated.
 - No loan carries over. Of the cores that haven't booked, only a paused one with no budget starts a period with a loan, which is `loan_size`, or less if it empties the pool. None of them gets one while a core that's ahead of it in the line stays paused.
 - A booking changes no account and no other core's booking, and is used up as the next period starts. Up to the budget it's then the core's prediction, unless the core was paused.
-- A core can use what it booked, up to its budget, whatever the other cores do (proved.stet).
+- A core can use what it booked, up to its budget, whatever the other cores do, unless it finishes early itself (proved.stet).
 - A core starts a period with no more borrowed than its budget lacks of its booking, and isn't paused. The exception is a paused core with no budget, which may get one loan if that's more, or stay paused.
 - If a core starts a period with less than it booked, the pool is empty, and at most one core that didn't book has borrowed. No core behind it in the line has borrowed, except that a paused core with no budget may have one loan.
-- The line holds every core exactly once, at first in order of number. Each period starts with it sorted by what was borrowed in the last, with ties in their old order, and no overflow changes it.
-- A paused core with no budget gets a loan within as many periods that have a donation as there are cores, whatever the other cores do or book (proved.stet).
-- `book` and the two handlers always finish and never panic, given a core that exists and a count for each core. Those arguments and the ranges of numbers are checked at run time. The compiler also checks that they don't allocate, though not again in an importer's program, or for JavaScript.
+- Finishing early never lowers the core's limit below its count, or lowers another core's limit, or changes a prediction or a booking. The core donates exactly the rest of its own budget, and its limit falls by as much. If it has no rest, or is protected or paused, nothing changes.
+- When a core finishes early, only paused cores borrow. Each gets the fewest whole loans that take it past the count that paused it, or all of the pool if that's less, from the lowest-numbered donor first. None borrows while one that's ahead of it in the line stays paused, and none stays paused unless the pool is empty.
+- The line holds every core exactly once, at first in order of number. Each period starts with it sorted by what was borrowed in the last, with ties in their old order, and no overflow or early finish changes it.
+- A paused core with no budget gets a loan within as many periods that have a donation as there are cores, whatever the other cores do or book. That counts the periods after the one in which it was paused, including those whose only donation is an early finish (proved.stet).
+- `book`, `finish_early` and the two handlers always finish and never panic, given a core that exists and a count for each core. Those arguments and the ranges of numbers are checked at run time. The compiler also checks that they don't allocate, though not again in an importer's program, or for JavaScript.
 - An overflow draws on donors no more times than there are cores, whatever the count and the loan size. There's no other proved limit on the handlers' time.
 
 These hold for the simulated machine, with any number of cores, in every period of a regulated run:
@@ -164,4 +192,4 @@ The proofs about the machine and the results cover calls that return. The simula
 
 ## Speed
 
-bench/main.stet measured 7 to 11 ns for an overflow and its share of the timer, with 4 cores or 4,096, on a noisy machine. A booking and its share of the timer took about 8 ns. The timer sorts the line, in n log n steps at worst. With every core changing places, it took about 70 ns a core for 256 cores, 100 ns for 4,096 and 170 ns for 65,536. The simulator jumps from event to event, and visits every core at each. It ran an hour of 4 cores in about 1.7 s, and a minute of 64 cores in about 4.5 s. It simulates every overflow, so tiny loans are slow: a second of 4 cores with a `loan_size` of 1 took about 0.7 s.
+bench/main.stet measured 7 to 11 ns for an overflow and its share of the timer, with 4 cores or 4,096, on a noisy machine. A booking and its share of the timer took about 8 ns. Finishing early took about 10 ns. Once a core has found the pool empty, the next early finish visits every core to serve the paused ones, which took about 25 ns with 4 cores and 10 µs with 4,096. The next loan's search for donors also starts again from the core that finished. The timer sorts the line, in n log n steps at worst. With every core changing places, it took about 70 ns a core for 256 cores, 100 ns for 4,096 and 170 ns for 65,536. The simulator jumps from event to event, and visits every core at each. It ran an hour of 4 cores in about 1.7 s, and a minute of 64 cores in about 4.5 s. It simulates every overflow, so tiny loans are slow: a second of 4 cores with a `loan_size` of 1 took about 0.7 s.
