@@ -141,29 +141,67 @@ fn main() {
 
 ## What's proved
 
-These hold for the regulator, after any sequence of calls:
+A core's *grant* is its budget, less what it has lent, plus what it has borrowed. Its *limit* is its grant, less what it still has in the pool.
 
-- A protected core lends nothing, and can always use its whole budget.
-- What's borrowed equals what's lent, and no core lends more than its predicted leftovers and what it gave up by finishing early.
-- The cores' grants add up exactly to the total. A donation counts in its donor's grant until it's borrowed. The cores' limits and `pool()` add up to the total too.
-- The first period starts with nothing donated. A core's `donation()` is the highest that what it has lent, plus what it has in the pool, has been in this period.
-- A core is never told to run past its grant. Once paused, it stays paused until a new period or another core's early finish gives it accesses to make.
-- A core is paused only when it has used its grant and the pool is empty.
+The proofs are about what each core is allowed to do. The regulator trusts the counts that it's given, and it's up to the caller to stop a core at its limit. Two things aren't proved, and don't always hold (REVIEWS.md has examples):
+
+- **That playback is on time.** Even if it's protected or has booked, renders that borrow from another core can crowd the bus and make its frames late.
+- **That equal renders borrow about the same.** Only the line's order, and the wait of a core with no budget, are proved.
+
+### The regulator
+
+These hold after any sequence of calls.
+
+**Budgets and donations**
+
+- A protected core lends nothing, and is always allowed its whole budget.
+- What's borrowed equals what's lent. No core lends more than its predicted leftovers, plus what it gave up by finishing early.
+- The cores' grants add up exactly to the total. So do their limits plus `pool()`.
+- The first period starts with nothing donated. Each later one starts with all of the unprotected cores' predicted leftovers donated.
+- A core's `donation()` is the most that it has had lent and in the pool together, in this period.
+
+**Overflows and pauses**
+
+- A core is never told to run past its grant.
+- A core is paused only when it has used its grant and the pool is empty. It stays paused until a new period, or another core's early finish, gives it more.
 - An overflow below the limit changes nothing. No overflow lowers the core's own limit, or changes another core's limit or any prediction.
-- A core takes back what's left of its own donation before it borrows, and a loan never puts its limit more than `loan_size` past its count. An overflow that borrows gets whole loans, unless it empties the pool. It only draws on a donor once those with lower numbers have nothing left.
-- A core that was paused starts the next period with its whole budget, even if it was resumed before then. A core that hasn't booked starts a period with at least what it used in the last, up to its budget.
-- If a core that hasn't booked made no accesses and wasn't paused, its prediction falls by at least half. If it made up to half as many as predicted, it falls by at least a fifth. All of an unprotected core's predicted leftovers are donated.
-- No loan carries over. Of the cores that haven't booked, only a paused one with no budget starts a period with a loan, which is `loan_size`, or less if it empties the pool. None of them gets one while a core that's ahead of it in the line stays paused.
+- A core that overflows takes back what's left of its own donation before it borrows. It borrows whole loans, unless it empties the pool, and those never put its limit more than `loan_size` past its count.
+- Within a period, loans come from the lowest-numbered donor first.
+
+**A new period**
+
+- A core that was paused starts the next period with its whole budget, even if it was resumed before then.
+- A core that hasn't booked starts with at least what it just used, up to its budget.
+- If a core neither booked nor was paused, light use lowers its prediction: by at least half if it made no accesses, and by at least a fifth if it made up to half as many as predicted.
+- No loan carries over, and only a paused core with no budget can stay paused.
+- A core that hasn't booked starts with a loan only if it was paused with no budget, and no core ahead of it in the line stays paused. The loan is `loan_size`, and can only be less if the pool ends up empty.
+
+**Booking**
+
 - A booking changes no account and no other core's booking, and is used up as the next period starts. Up to the budget it's then the core's prediction, unless the core was paused.
-- A core can use what it booked, up to its budget, whatever the other cores do, unless it finishes early itself (proved.stet).
-- A core starts a period with no more borrowed than its budget lacks of its booking, and isn't paused. The exception is a paused core with no budget, which may get one loan if that's more, or stay paused.
-- If a core starts a period with less than it booked, the pool is empty, and at most one core that didn't book has borrowed. No core behind it in the line has borrowed, except that a paused core with no budget may have one loan.
-- Finishing early never lowers the core's limit below its count, or lowers another core's limit, or changes a prediction or a booking. The core donates exactly the rest of its own budget, and its limit falls by as much. If it has no rest, or is protected or paused, nothing changes.
-- When a core finishes early, only paused cores borrow. Each gets the fewest whole loans that take it past the count that paused it, or all of the pool if that's less, from the lowest-numbered donor first. None borrows while one that's ahead of it in the line stays paused, and none stays paused unless the pool is empty.
-- The line holds every core exactly once, at first in order of number. Each period starts with it sorted by what was borrowed in the last, with ties in their old order, and no overflow or early finish changes it.
-- A paused core with no budget gets a loan within as many periods that have a donation as there are cores, whatever the other cores do or book. That counts the periods after the one in which it was paused, including those whose only donation is an early finish (proved.stet).
-- `book`, `finish_early` and the two handlers always finish and never panic, given a core that exists and a count for each core. Those arguments and the ranges of numbers are checked at run time. The compiler also checks that they don't allocate, though not again in an importer's program, or for JavaScript.
-- An overflow draws on donors no more times than there are cores, whatever the count and the loan size. There's no other proved limit on the handlers' time.
+- A core is allowed what it booked, up to its budget, whatever the other cores do, unless it finishes early itself (proved.stet).
+- As a period starts, a core borrows no more than it booked over its budget. A paused core with no budget may get one loan, if that's more.
+- If a core starts with less than it booked, the pool is empty, and at most one core that didn't book has borrowed. No core behind it in the line has borrowed, except that a paused core with no budget may have one loan.
+
+**Finishing early**
+
+- The core donates exactly the rest of its own budget, and its limit falls by as much. If it has no rest, or is protected or paused, nothing changes.
+- That never lowers its limit below its count, lowers another core's limit, or changes a prediction or a booking.
+- Only paused cores borrow during the call, and none stays paused unless the pool is empty. None borrows while one that's ahead of it in the line stays paused.
+- Each gets the fewest whole loans that take it past the count that paused it. If the pool ends up empty, the exact amounts are only tested.
+
+**The line**
+
+- The line holds every core exactly once, at first in order of number. Each period starts with it sorted by what was borrowed in the last, with ties in their old order. It doesn't change within a period.
+- A paused core with no budget doesn't wait for ever while others borrow. With n cores, it gets a loan by the nth later period that has a donation, even one from an early finish, whatever the other cores do or book (proved.stet). If the pool runs out, that loan may be as little as one access.
+
+**Time and panics**
+
+- `start_period`, `on_overflow`, `book` and `finish_early` always finish and never panic, given a core that exists and a count for each core. Those arguments and the ranges of numbers are checked at run time.
+- The compiler checks that they don't allocate, though not again in an importer's program, or for JavaScript.
+- An overflow draws on donors no more times than there are cores, whatever the count and the loan size. There's no other proved limit on a call's time.
+
+### The simulator
 
 These hold for the simulated machine, with any number of cores, in every period of a regulated run:
 
@@ -171,7 +209,7 @@ These hold for the simulated machine, with any number of cores, in every period 
 - Each core has the limit that the regulator gave it, and is paused exactly when the regulator says so.
 - No core makes more accesses than its grant, and together they make no more than the total.
 - A core is paused only when it has used its grant and the pool is empty. It then makes no accesses until the next period, when it has its whole budget.
-- Under `booking`, playback lends nothing in a period in which it has work, which is when its oldest unfinished frame arrives before the period ends. How much it books is only tested.
+- Under `booking`, playback lends nothing in a period in which it has work. Working out when it has work, and how much to book, is only tested.
 
 And these hold for the results:
 
@@ -184,9 +222,9 @@ The proofs about the machine and the results cover calls that return. The simula
 
 ## What's only tested
 
-- The prediction's exact formula, the exact loans of paused cores in a period that has bookings, and the regulator's answers as a whole, are compared with a regulator that hands out single tokens.
+- The prediction's exact formula, which donors lend as a period starts, the exact loans of paused cores when there are bookings or the pool runs out, and the regulator's answers as a whole, are compared with a regulator that hands out single tokens.
 - The bus's shares, the timing of events, the order in which simulated cores are served, playback's bookings and delays, and the exact numbers in each report, loans included, are compared with a simulation that visits every access, on up to 70 cores. A run of 300 cores is compared with answers worked out by hand.
-- That equal renders borrow about the same is checked on four machines, with up to 31 renders.
+- That equal renders borrow about the same is checked on four machines, with up to 31 renders. It fails on some others (REVIEWS.md).
 - Runs with numbers of every allowed size don't panic, carry more than the bus can, or report a negative delay. An unregulated run has no pauses or loans.
 - `render_gain`, its percentage and the printed tables are compared with answers worked out by hand.
 
