@@ -202,6 +202,38 @@ test "taking back a donation doesn't cost a core its place in the line" {
   expect regulator.line == [0, 1]
 }
 
+test "a tally loses a 1,024th of itself before it gains the last period's loans" {
+  (count, expected_line) = each((2046, [0, 2, 1]), (2047, [0, 1, 2]))
+  var regulator = regulator_of([10_000, 1, 1], loan_size: 1)
+  regulator.start_period([0, 1, 1])
+  expect regulator.on_overflow(1, 2048) == :run(1) and regulator.accounts[1].borrowed == 2048
+  regulator.start_period([0, 2048, 1])
+  expect regulator.line == [0, 2, 1]
+
+  expect regulator.on_overflow(2, count) == :run(1)
+  regulator.start_period([0, 1, count])
+  expect regulator.line.map(core => Int(core)) == expected_line
+}
+
+test "a core that has been passed over once for each core goes first, whatever its tally" {
+  var regulator = regulator_of([100, 0, 0], loan_size: 100)
+  regulator.start_period([0, 0, 0])
+  expect regulator.on_overflow(1, 0) == :run(50) and regulator.on_overflow(1, 50) == :pause
+  expect regulator.on_overflow(2, 0) == :pause
+
+  for period in 3..=10 {
+    regulator.book(0, 99)
+    regulator.start_period([0] + regulator.limits()[1..])
+    if period is 6 | 10 {
+      expect regulator.line == [1, 0, 2] and regulator.limits() == [99, 1, 0]
+      expect regulator.on_overflow(1, 1) == :pause
+    } else {
+      expect regulator.line == [0, 2, 1] and regulator.limits() == [99, 0, 1]
+      expect regulator.on_overflow(2, 1) == :pause
+    }
+  }
+}
+
 test "a line of any length is reordered as a stable sort would" {
   cores = each(1, 2, 3, 7, 64, 1000, 100_000)
   most_borrowed = each(1, 3, 1000)

@@ -182,6 +182,31 @@ test "playback that needs more than its budget only beats the renders to the poo
   expect reports[2..].sum(report => report.accesses) == 1_976_177_210
 }
 
+test "equal renders borrow evenly from a pool that's just over one loan" {
+  cores = [Core { task: :idle, budget: 10_100 }] + renders(3, budget: 0)
+  reports = run(workstation(cores), :sharing, 10s)
+  expect reports[1..].map(report => report.borrowed) == [33_657_598, 33_660_372, 33_661_838]
+}
+
+test "equal renders borrow evenly between the frames that playback books" {
+  cores = [workstation_playback()] + renders(3, budget: 40_000)
+  reports = run(Scenario { ..workstation(cores), loan_size: 140_000 }, :booking, 10s)
+  expect reports[1..].map(report => report.borrowed) == [252_750_000, 252_760_000, 252_740_000]
+  expect reports[0].frames?.late == 0
+}
+
+fn steady_playback(budget: Accesses, rate: Rate, frame_size: FrameSize) -> Core {
+  frames = Playback { rate, frame_interval: 41_666us, frame_sizes: [frame_size] }
+  Core { task: :playback(frames), budget }
+}
+
+test "equal playbacks that book borrow evenly, and no frame is late" {
+  players = List.filled(3, steady_playback(budget: 60_000, rate: 150, frame_size: 3_600_000))
+  reports = run(workstation(players + [Core { task: :idle, budget: 91_000 }]), :booking, 10s)
+  expect reports[..3].map(report => report.frames?.late) == [0, 0, 0]
+  expect reports[..3].map(report => report.borrowed) == [300_710_380, 300_680_794, 300_761_087]
+}
+
 type Small = Int where 1 <= it <= 30
 type SampleTask = idle | render(Small) | playback(Small, Small, [Small; 3])
 data SampleCore { task: SampleTask, budget: u8, is_protected: Bool }
