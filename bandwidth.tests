@@ -234,6 +234,37 @@ test "a core that has been passed over once for each core goes first, whatever i
   }
 }
 
+// An idle core lends to equal ones that want all that they can get. Either they book one loan each,
+// or they overflow at the same moments.
+test "equal cores borrow about the same, however the pool divides among them" (seed: Int) {
+  var rng = random.new(seed)
+  borrowers = rng.between(2, 8)
+  loan_size = rng.between(1000, 100_000)
+  budget: Accesses = if rng.chance(0.5) { 0 } else { rng.between(1, 100_000) }
+  idle_budget: Accesses = rng.between(1, 2 * borrowers * loan_size)
+  is_booking = rng.chance(0.5)
+  var regulator = regulator_of([idle_budget] + List.filled(borrowers, budget), loan_size)
+  var borrowed = List.filled(borrowers, 0)
+
+  for period in 1..=500 {
+    if is_booking {
+      for core in 1..=borrowers { regulator.book(core, budget + loan_size) }
+    }
+
+    regulator.start_period([0] + regulator.limits()[1..])
+    while not is_booking and regulator.pauses()[1..].has(false) {
+      for core in regulator.line.filter(core => core > 0) {
+        _ = regulator.on_overflow(core, regulator.accounts[core].limit())
+      }
+    }
+
+    // Someone has to go first, which is worth a loan, and the line slowly forgets who did.
+    for index, edit total in borrowed { total += regulator.accounts[1 + index].borrowed }
+    ranked = borrowed.sorted()
+    expect ranked[borrowers - 1] - ranked[0] <= loan_size + period * loan_size.ceil_div(1024)
+  }
+}
+
 test "a line of any length is reordered as a stable sort would" {
   cores = each(1, 2, 3, 7, 64, 1000, 100_000)
   most_borrowed = each(1, 3, 1000)
