@@ -1,8 +1,5 @@
 # Notes
 
-## Open questions
-- Should a protected core that finishes early give up the rest? The ticket calls that the core's own choice, but doesn't name protection, and SPEC.md says that such a budget is never lent. So it gives up nothing.
-
 ## Rules that must always hold
 1. A protected core never has its budget lent away.
 2. A core borrows only what others have donated.
@@ -10,7 +7,7 @@
 4. Each period's grants add up exactly to the configured total.
 5. No core is paused while it, or the pool, has anything left.
 6. A core that was paused has its whole budget in the next period, so a wrong prediction can't starve it. Only finishing early in that period gives any of it up.
-7. No core waits for ever while others borrow. A paused core with no budget gets a loan within as many periods that have a donation as there are cores.
+7. No core waits for ever while others borrow. A paused core with no budget gets a loan within twice as many periods that have a donation as there are cores.
 8. The line always holds every core exactly once.
 9. A core can always use what it booked, up to its budget, whatever the others do, unless it gives that up by finishing early.
 10. If a core starts a period with less than it booked, the pool is empty, and at most one core that didn't book has borrowed.
@@ -23,7 +20,9 @@
 - Budgets that don't add up to the total are refused.
 - Any period from 1 µs is accepted.
 - Only finishing early donates anything in the first period, and no donation or loan carries over from one period to the next.
-- The cores stand in a line, at first in order of number. As each period starts, it's reordered by what each borrowed in the last, least first, and ties keep their order. Taking back a donation isn't borrowing. The line doesn't change within a period.
+- The cores stand in a line, at first in order of number. As each period starts, the overdue cores go first, in their old order. The others follow by tally, least first, and ties keep their order. The line doesn't change within a period.
+- A core's tally is at first 0. As each period starts, it loses a 1,024th of itself, with that loss rounded down, and then gains what the core borrowed in the last. Taking back a donation isn't borrowing.
+- A core with no budget is passed over if it ends a period paused, having borrowed nothing, though that period had a donation, even one that was taken back. It's overdue once that has happened, since its last loan, as many times as there are cores.
 - Overflows are answered in the order of the calls, and nothing is held back for a core that hasn't asked or booked. A caller can read the line, to serve simultaneous interrupts in its order.
 - A loan that wasn't booked is the whole loan size, or all of the pool if that's less. Every loan comes from the lowest-numbered donor first, and from as many donors as it takes.
 - As a period starts, loans follow its donations at once, in the new line's order, even before a donor can take anything back: one for the first paused core with no budget, then the bookings, and then one for each other paused core with no budget that got nothing by booking.

@@ -84,7 +84,9 @@ fn main() {
 - **Prediction.** Each period, a core's prediction moves halfway toward an eighth above what it just used. If it outran the prediction or was paused, it gets its whole budget back.
 - **Donation.** A core donates the rest of its budget to the pool, unless it's protected. If playback can't afford to lose the rest of a period to a wrong prediction, have it book, or else protect it.
 - **Overflow.** The core takes back what's left of its own donation. Failing that it borrows `loan_size`, or all of the pool if that's less, and failing that it's paused. A loan comes from the lowest-numbered donor first, and from as many as it takes.
-- **The line.** As each period starts, the cores are lined up by what they borrowed in the last, least first, and ties keep their order. Cores that ask at the same moment are served in that order, and nothing is held back for one that hasn't asked or booked. So the line evens out equal renders, while a faster render asks sooner and may still borrow more.
+- **The line.** Cores that ask at the same moment are served in the line's order, and nothing is held back for one that hasn't asked or booked. As each period starts, the overdue cores go first, in their old order. The others follow by tally, least first, and ties keep their order.
+- **Tallies** even out equal renders, and equal playbacks. A core's tally is at first 0. As each period starts it loses a 1,024th of itself, with that loss rounded down, and then gains what the core borrowed in the last.
+- **Overdue cores.** A core with no budget is passed over if it ends a period paused, having borrowed nothing, though that period had a donation. It's overdue once that has happened, since its last loan, as many times as there are cores.
 - **Resuming.** The next period resumes a paused core, unless another's early finish does so first. If its budget is 0, it gets one of the period's first loans, in the new line's order, or else stays paused.
 
 ## Booking ahead
@@ -192,8 +194,8 @@ These hold after any sequence of calls.
 
 **The line**
 
-- The line holds every core exactly once, at first in order of number. Each period starts with it sorted by what was borrowed in the last, with ties in their old order. It doesn't change within a period.
-- A paused core with no budget doesn't wait for ever while others borrow. With n cores, it gets a loan by the nth later period that has a donation, even one from an early finish, whatever the other cores do or book (proved.stet). If the pool runs out, that loan may be as little as one access.
+- The line holds every core exactly once, at first in order of number. Each period starts with it sorted, with the overdue cores first and the others by tally, and with overdue cores and ties in their old order. It doesn't change within a period. The tallies' formula, and exactly when a core is overdue, are only tested.
+- A paused core with no budget doesn't wait for ever while others borrow. With n cores, it gets a loan within 2n later periods that have a donation, even one from an early finish, whatever the other cores do or book (proved.stet). If the pool runs out, that loan may be as little as one access.
 
 **Time and panics**
 
@@ -224,7 +226,7 @@ The proofs about the machine and the results cover calls that return. The simula
 
 - The prediction's exact formula, which donors lend as a period starts, the exact loans of paused cores when there are bookings or the pool runs out, and the regulator's answers as a whole, are compared with a regulator that hands out single tokens.
 - The bus's shares, the timing of events, the order in which simulated cores are served, playback's bookings and delays, and the exact numbers in each report, loans included, are compared with a simulation that visits every access, on up to 70 cores. A run of 300 cores is compared with answers worked out by hand.
-- That equal renders borrow about the same is checked on four machines, with up to 31 renders. It fails on some others (REVIEWS.md).
+- Equal cores that borrow from an idle one, by overflowing together or by booking, end up no further apart than one loan, plus a 1,024th of a loan for each period. That's checked for up to 8 of them, with random pools, budgets and loan sizes. Equal renders or playbacks are also checked on seven simulated machines, with up to 31 renders.
 - Runs with numbers of every allowed size don't panic, carry more than the bus can, or report a negative delay. An unregulated run has no pauses or loans.
 - `render_gain`, its percentage and the printed tables are compared with answers worked out by hand.
 

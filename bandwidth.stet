@@ -9,7 +9,7 @@
 pub module
 
 import ./forecast
-import ./line
+import ./line { Standing }
 
 // A number of memory accesses. A processor's performance counters are 48 bits wide.
 pub type Accesses = Int where 0 <= it < 1 << 48
@@ -134,10 +134,11 @@ pub type Regulator {
   pub readonly loan_size: LoanSize,
   pub readonly accounts: List<Account>,
 
-  // The cores' numbers, in the order in which to serve those that ask at the same moment. Those
-  // that borrowed least in the last period come first.
+  // The cores' numbers, in the order in which to serve those that ask at the same moment. Overdue
+  // cores come first, and then those that have borrowed least of late.
   pub readonly line: List<Size>,
   spare_line: List<Size>,  // This is kept so that reordering the line allocates nothing.
+  internal readonly standings: List<Standing>,
 
   // What each core has booked for the next period.
   pub readonly bookings: List<Booking?>,
@@ -164,6 +165,7 @@ pub type Regulator {
   claim every core in 0..@accounts.size { @line.count_of(core) == 1 }
   claim every core in @line { core < @accounts.size }
   claim @line.size == @accounts.size and @spare_line.size == @accounts.size
+  claim @standings.size == @accounts.size
 
   claim @bookings.size == @accounts.size
   claim @has_bookings or every booking in @bookings { booking is none }
@@ -192,6 +194,7 @@ pub fn Regulator.new(total: Accesses, reservations: [Reservation], loan_size: Lo
       and result.accounts.size == reservations.size
       and every core, account in result.accounts { account.is_new_for(reservations[core]) }
       and every place, core in result.line { core == place }
+      and every standing in result.standings { standing == Standing {} }
       and every booking in result.bookings { booking is none }
   }
 
@@ -205,7 +208,16 @@ pub fn Regulator.new(total: Accesses, reservations: [Reservation], loan_size: Lo
   if budgeted != total { fail WrongTotal { total, budgeted } }
   by_number = List.filled_by(accounts.size, core => Size(core))
   bookings = List<Booking?>.filled(accounts.size, none)
-  Regulator { total, loan_size, accounts, line: by_number, spare_line: by_number, bookings }
+  standings = List.filled(accounts.size, Standing {})
+  Regulator {
+    total,
+    loan_size,
+    accounts,
+    line: by_number,
+    spare_line: by_number,
+    standings,
+    bookings,
+  }
 }
 
 // The donations that haven't been borrowed or taken back.
@@ -214,6 +226,11 @@ pub fn Regulator.pool(self) -> Int {
   claim result + @accounts.sum(account => account.limit()) == @total
 
   @accounts.sum(account => account.pooled)
+}
+
+// Whether anything has been donated in this period, even if it was then lent or taken back.
+internal fn Regulator.has_donation(self) -> Bool {
+  @accounts.any(account => account.donation() > 0)
 }
 
 // Says how many accesses a core wants in the next period to start, in place of any earlier booking.
@@ -226,7 +243,7 @@ pub fn Regulator.book(edit self, core: Size, accesses: Booking) {
   }
 
   // Nothing changes in this period.
-  claim identical(@accounts, old @accounts) and @line == old @line
+  claim identical(@accounts, old @accounts) and @has_line_of(old self)
 
   claim never panics
   claim never allocates
@@ -242,8 +259,15 @@ pub fn Regulator.book(edit self, core: Size, accesses: Booking) {
 pub fn Regulator.start_period(edit self, counts: [Accesses]) {
   require counts.size == @accounts.size
 
-  // Those that borrowed least go to the front of the line, and ties keep their order.
-  claim line.is_in_order(@line, old @accounts) and line.is_stable(@line, old @line, old @accounts)
+  // Each core's standing takes in the period that has ended.
+  claim every core, before in old @accounts {
+    @standings[core]
+      == (old @standings)[core].next(before, (old self).has_donation(), @accounts.size)
+  }
+
+  // Overdue cores go to the front of the line, the others follow by tally, and ties keep their
+  // order.
+  claim line.is_in_order(@line, @standings) and line.is_stable(@line, old @line, @standings)
 
   // Only a core that booked gets a loan while one that's ahead of it in the new line is left
   // paused.
@@ -332,11 +356,13 @@ pub fn Regulator.start_period(edit self, counts: [Accesses]) {
   claim never allocates
   claim terminates
 
-  line.reorder(edit @line, edit @spare_line, @accounts)
+  had_donation = @has_donation()
   for core, edit account in @accounts {
+    @standings[core] = @standings[core].next(account, had_donation, @standings.size)
     account = account.next_period(counts[core], @bookings[core])
   }
 
+  line.reorder(edit @line, edit @spare_line, @standings)
   @first_donor = 0
 
   @make_opening_loans()
@@ -515,7 +541,7 @@ pub fn Regulator.on_overflow(edit self, core: Size, count: Accesses) -> Verdict 
   claim @only_affected(core, old self)
 
   // No prediction, donation or booking changes, and nor does the line.
-  claim @has_predictions_of(old self) and @has_donations_of(old self) and @line == old @line
+  claim @has_predictions_of(old self) and @has_donations_of(old self) and @has_line_of(old self)
   claim @bookings == old @bookings
 
   // A pause is remembered, and so is its count.
@@ -615,7 +641,7 @@ pub fn Regulator.finish_early(edit self, core: Size, count: Accesses) {
       and account.donation() == max(earlier.donation(), account.lent + account.pooled)
   }
 
-  claim @has_predictions_of(old self) and @bookings == old @bookings and @line == old @line
+  claim @has_predictions_of(old self) and @bookings == old @bookings and @has_line_of(old self)
 
   // Only paused cores borrow, and no pause is forgotten.
   claim every other, account in @accounts {
@@ -743,7 +769,7 @@ pub spec fn Regulator.is_pool_empty(self) -> Bool {
 
 // Whether the cores and the line are as they were, apart from pauses and loans out of the pool.
 spec fn Regulator.only_made_loans(self, before: Regulator) -> Bool {
-  @has_settings_of(before) and @line == before.line and every core, account in @accounts {
+  @has_settings_of(before) and @has_line_of(before) and every core, account in @accounts {
     earlier = before.accounts[core]
     account.predicted == earlier.predicted
       and account.is_waiting == earlier.is_waiting
@@ -879,6 +905,10 @@ pub spec fn Regulator.served_first_in_line(self) -> Bool {
       any ahead in 0..place { @accounts[@line[ahead]].borrowed > 0 }
     }
   }
+}
+
+pub spec fn Regulator.has_line_of(self, other: Regulator) -> Bool {
+  @line == other.line and @standings == other.standings
 }
 
 pub spec fn Regulator.has_predictions_of(self, other: Regulator) -> Bool {

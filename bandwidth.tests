@@ -167,8 +167,8 @@ test "paused cores with no budget take turns at the period's first loans" {
   periods: List<([Size; 4], [Accesses; 3])> = [
     ([0, 1, 2, 3], [10, 0, 0]),
     ([0, 2, 3, 1], [0, 10, 5]),
-    ([0, 1, 3, 2], [10, 0, 8]),
-    ([0, 2, 3, 1], [0, 10, 9]),
+    ([0, 3, 2, 1], [0, 8, 10]),
+    ([0, 1, 3, 2], [10, 0, 9]),
   ]
   for (expected_line, limits) in periods {
     for core in 1..4 { regulator.run_until_paused(core) }
@@ -270,15 +270,17 @@ test "a line of any length is reordered as a stable sort would" {
   most_borrowed = each(1, 3, 1000)
   var regulator = regulator_of([1 << 40] + List.filled(cores - 1, Accesses(0)), loan_size: 1)
   var rng = random.new(cores), idle = List.filled(cores, Accesses(0))
+  var tallies = List.filled(cores, 0)
   regulator.start_period(idle)
 
   for _ in 0..3 {
     for core in 1..cores {
       amount = rng.between(0, most_borrowed)
       if amount > 0 { expect regulator.on_overflow(core, amount - 1) == :run(1) }
+      tallies[core] += amount - tallies[core] / 1024
     }
 
-    expected = regulator.line.sorted_by(core => regulator.accounts[core].borrowed)
+    expected = regulator.line.sorted_by(core => tallies[core])
     regulator.start_period(idle)
     expect regulator.line == expected
   }

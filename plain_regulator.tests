@@ -17,6 +17,8 @@ pub data PlainCore {
   donation: Int = 0,
   refused_count: Int? = none,  // Its count when it was last paused in this period.
   booking: Int? = none,
+  tally: Int = 0,
+  times_passed_over: Int = 0,
 }
 
 // The pool has an item for each token in it, which is the core that donated it.
@@ -39,7 +41,7 @@ pub fn PlainRegulator.add_core(edit self, budget: Int, is_protected: Bool) {
 }
 
 pub fn PlainRegulator.start_period(edit self, counts: [Int]) {
-  @line = @line.sorted_by(number => @cores[number].borrowed_this_period)
+  @reorder_line()
   @pool.clear()
   for number, edit core in @cores {
     core.borrowed_this_period = 0
@@ -79,6 +81,21 @@ pub fn PlainRegulator.start_period(edit self, counts: [Int]) {
   }
 }
 
+fn PlainRegulator.reorder_line(edit self) {
+  donated = @cores.sum(core => core.donation)
+  for edit core in @cores {
+    core.tally -= core.tally / 1024
+    core.tally += core.borrowed_this_period
+    if core.budget == 0 and core.is_paused and core.borrowed_this_period == 0 and donated > 0 {
+      core.times_passed_over += 1
+    }
+  }
+
+  overdue = @line.filter(number => @cores[number].times_passed_over >= @cores.size)
+  others = @line.filter(number => not overdue.has(number))
+  @line = overdue + others.sorted_by(number => @cores[number].tally)
+}
+
 pub fn PlainRegulator.finish_early(edit self, number: Int, count: Int) {
   edit core = @cores[number]
   if core.is_protected or core.is_paused { return }
@@ -105,6 +122,7 @@ fn PlainRegulator.borrow_token(edit self, number: Int) {
   @cores[number].tokens += 1
   @cores[number].borrowed += 1
   @cores[number].borrowed_this_period += 1
+  @cores[number].times_passed_over = 0
   @cores[donor].lent += 1
   @cores[donor].lent_this_period += 1
 }

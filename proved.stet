@@ -1,6 +1,6 @@
 // Rules that take several calls of the regulator to state. Nothing but tests calls these functions.
 import ./bandwidth { Accesses, Account, Booking, Regulator, Verdict }
-import ./line { borrowed_by, is_in_order, is_stable, tied_at }
+import ./line { Standing, is_in_order, is_stable, overdue, rank_of, tied_at }
 
 pub type Call =
   | start_period(List<Accesses>)
@@ -50,23 +50,29 @@ pub fn periods_passed_over(edit regulator: Regulator, core: Size, calls: [Call])
   require core < regulator.accounts.size
   require regulator.accounts[core].is_paused and regulator.accounts[core].budget == 0
 
-  // It gets a loan within as many periods that have a donation as there are cores.
-  claim result < regulator.accounts.size
+  // It gets a loan within twice as many periods that have a donation as there are cores.
+  spec cores = (old regulator).accounts.size
+
+  claim result < 2 * cores
 
   var missed = 0, awaits_donation = false  // Whether this period is yet to be counted.
   for call in calls {
     invariant regulator.has_settings_of(old regulator) and regulator.accounts[core].is_paused
 
-    // Each period that passes it over moves it at least one place toward the front.
-    invariant missed == 0
-      or (regulator.accounts[core].borrowed == 0
-        and missed + next_place(core, regulator.line, regulator.accounts) < regulator.accounts.size)
+    invariant missed == 0 or regulator.accounts[core].borrowed == 0
+
+    // Each period that passes it over counts toward its being overdue, once that period has ended.
+    invariant min(missed, cores)
+      <= regulator.standings[core].times_passed_over + Int(regulator.has_donation())
+
+    // From then on, each one moves it at least one place toward the front.
+    invariant missed + rivals(core, regulator.line, regulator.accounts) < 2 * cores
 
     // A period's first donation may come at any time, so the bound holds of its present place too.
     invariant if awaits_donation {
       regulator.accounts[core].borrowed == 0
-        and missed + place_of(core, regulator.line) < regulator.accounts.size
-        and every account in regulator.accounts { account.donation() == 0 }
+        and missed + place_of(core, regulator.line) < 2 * cores
+        and not regulator.has_donation()
     }
 
     spec before = regulator
@@ -86,18 +92,21 @@ pub fn periods_passed_over(edit regulator: Regulator, core: Size, calls: [Call])
         regulator.start_period(counts)
         if regulator.accounts[core].borrowed > 0 { break }
 
-        prove if missed > 0 {
-          place_of(core, regulator.line) == next_place(core, before.line, before.accounts)
+        prove if missed > cores {
+          place_of(core, regulator.line) <= rivals(core, before.line, before.accounts)
         } by {
-          takes_next_place(core, regulator.line, before.line, before.accounts)
+          follows_only_rivals(
+            core, regulator.line, before.line, regulator.standings, before.accounts,
+          )
         }
 
-        prove missed + place_of(core, regulator.line) < regulator.accounts.size
+        prove regulator.line.has(core)
+        prove place_of(core, regulator.line) < cores
         awaits_donation = true
       }
     }
 
-    if awaits_donation and regulator.accounts.any(account => account.donation() > 0) {
+    if awaits_donation and regulator.has_donation() {
       proof is_behind_a_borrower(core, regulator)
       missed += 1
       awaits_donation = false
@@ -111,8 +120,12 @@ spec fn place_of(core: Int, line: [Size]) -> Int {
   line.find_where(each => each == core) else line.size
 }
 
-// The place that a core will have in the next period, if it hasn't borrowed and nobody else does.
-spec fn next_place(core: Int, line: [Size], accounts: [Account]) -> Int {
+spec fn borrowed_by(core: Int, accounts: [Account]) -> Int {
+  if 0 <= core < accounts.size { accounts[core].borrowed } else { 0 }
+}
+
+// How many of those ahead of a core haven't borrowed in this period, and so may be overdue next.
+spec fn rivals(core: Int, line: [Size], accounts: [Account]) -> Int {
   claim 0 <= result <= place_of(core, line)
 
   line[..place_of(core, line)].count(ahead => borrowed_by(ahead, accounts) == 0)
@@ -121,29 +134,47 @@ spec fn next_place(core: Int, line: [Size], accounts: [Account]) -> Int {
 proof fn borrowing_only_helps(core: Int, line: [Size], accounts: [Account], before: [Account]) {
   require accounts.size == before.size
   require every other, account in accounts { account.borrowed >= before[other].borrowed }
-  claim next_place(core, line, accounts) <= next_place(core, line, before)
+  claim rivals(core, line, accounts) <= rivals(core, line, before)
 }
 
-proof fn takes_next_place(core: Size, line: [Size], before: [Size], accounts: [Account]) {
-  require is_in_order(line, accounts) and is_stable(line, before, accounts)
-  require line.count_of(core) == 1 and borrowed_by(core, accounts) == 0
-  claim place_of(core, line) == next_place(core, before, accounts)
+// Nobody overtakes an overdue core, and it overtakes those that have just borrowed.
+proof fn follows_only_rivals(
+  core: Size,
+  line: [Size],
+  before: [Size],
+  standings: [Standing],
+  accounts: [Account],
+) {
+  require is_in_order(line, standings) and is_stable(line, before, standings)
+  require line.count_of(core) == 1 and rank_of(core, standings) == overdue
+  require every other in before {
+    if rank_of(other, standings) == overdue { borrowed_by(other, accounts) == 0 }
+  }
 
-  keeps_place_in_tie(core, line, accounts)
-  prove every ahead in line[..place_of(core, line)] { borrowed_by(ahead, accounts) == 0 }
+  claim place_of(core, line) <= rivals(core, before, accounts)
+
+  keeps_place_in_tie(core, line, standings)
+  keeps_place_in_tie(core, before, standings)
+  prove every ahead in line[..place_of(core, line)] { rank_of(ahead, standings) == overdue }
+  prove place_of(core, line) == overdue_ahead(core, before, standings)
 }
 
-proof fn keeps_place_in_tie(core: Size, line: [Size], accounts: [Account]) {
-  require line.has(core) and borrowed_by(core, accounts) == 0
-  claim place_of(core, tied_at(0, line, accounts)) == next_place(core, line, accounts)
+spec fn overdue_ahead(core: Int, line: [Size], standings: [Standing]) -> Int {
+  line[..place_of(core, line)].count(ahead => rank_of(ahead, standings) == overdue)
+}
+
+proof fn keeps_place_in_tie(core: Size, line: [Size], standings: [Standing]) {
+  require line.has(core) and rank_of(core, standings) == overdue
+  claim place_of(core, tied_at(overdue, line, standings)) == overdue_ahead(core, line, standings)
 
   place = place_of(core, line)
-  ahead = tied_at(0, line[..place], accounts)
-  prove tied_at(0, line, accounts) == ahead + [core] + tied_at(0, line[place + 1..], accounts)
-  prove ahead.size == next_place(core, line, accounts)
+  ahead = tied_at(overdue, line[..place], standings)
+  prove tied_at(overdue, line, standings)
+    == ahead + [core] + tied_at(overdue, line[place + 1..], standings)
+  prove ahead.size == overdue_ahead(core, line, standings)
 }
 
-// A core moves toward the front if one that's ahead of it has borrowed, and it hasn't.
+// A core has fewer rivals than its place if one that's ahead of it has borrowed.
 proof fn is_behind_a_borrower(core: Size, regulator: Regulator) {
   require core < regulator.accounts.size and regulator.accounts[core].borrowed == 0
   require every place, each in regulator.line {
@@ -152,7 +183,7 @@ proof fn is_behind_a_borrower(core: Size, regulator: Regulator) {
     }
   }
 
-  claim next_place(core, regulator.line, regulator.accounts) < place_of(core, regulator.line)
+  claim rivals(core, regulator.line, regulator.accounts) < place_of(core, regulator.line)
 
   place = place_of(core, regulator.line)
   prove place < regulator.line.size and regulator.line[place] == core

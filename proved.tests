@@ -50,6 +50,21 @@ test "paused cores take turns when the only donations come from finishing early"
   expect regulator.accounts[core].borrowed == 5 and not regulator.accounts[core].is_paused
 }
 
+test "a core with a large tally waits until it's overdue" {
+  budgets: List<Accesses> = [100, 0, 0]
+  var regulator = Regulator.new(100, budgets.map(budget => Reservation { budget }), loan_size: 100)
+  regulator.start_period([0, 0, 0])
+
+  var calls = List<Call>()
+  for _ in 0..10 {
+    calls.extend([:on_overflow(2, 1), :book(0, 99), :start_period([0, 0, 1])])
+  }
+
+  expect regulator.on_overflow(1, 50) == :pause
+  expect periods_passed_over(edit regulator, 1, calls) == 3
+  expect regulator.accounts[1].borrowed == 1
+}
+
 test "a core can use what it booked after another has taken all of the pool" {
   var regulator = Regulator.new(100, [Reservation { budget: 60 }, Reservation { budget: 40 }], 10)
   verdict = verdict_after_booking(

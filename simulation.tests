@@ -99,7 +99,7 @@ fn share_for_a_second(cores: [Core], loan_size: LoanSize) -> List<CoreReport> {
 test "31 renders with no budget borrow about the same, and no frame is late" {
   reports = share_for_a_second([workstation_playback()] + renders(31, budget: 0), loan_size: 10_000)
   borrowed = reports[1..].map(report => report.borrowed)
-  expect borrowed.min() == 2_799_257 and borrowed.max() == 2_839_866
+  expect borrowed.min() == 2_816_088 and borrowed.max() == 2_825_152
   expect borrowed.sum() == 87_450_023
   expect reports[0].frames is some(FrameReport { finished: 24, late: 0, .. })
 }
@@ -107,7 +107,7 @@ test "31 renders with no budget borrow about the same, and no frame is late" {
 test "renders take turns at loans as large as the pool" {
   cores = [workstation_playback()] + renders(3, budget: 40_000)
   reports = share_for_a_second(cores, loan_size: 150_000)
-  expect reports[1..].map(report => report.borrowed) == [26_955_773, 26_877_830, 26_867_304]
+  expect reports[1..].map(report => report.borrowed) == [26_908_122, 26_854_107, 26_938_678]
 }
 
 test "a faster render asks sooner, and can borrow more from the back of the line" {
@@ -123,7 +123,7 @@ test "a faster render asks sooner, and can borrow more from the back of the line
 test "a small donation doesn't make the front of the line the worst place" {
   donors: List<Core> = [Core { task: :idle, budget: 3000 }, Core { task: :idle, budget: 20_000 }]
   reports = share_for_a_second(donors + renders(3, budget: 40_000), loan_size: 10_000)
-  expect reports[2..].map(report => report.borrowed) == [7_655_182, 7_653_111, 7_645_719]
+  expect reports[2..].map(report => report.borrowed) == [7_647_157, 7_653_830, 7_653_025]
 }
 
 // A frame of 45 arrives every 25 microseconds, and playback's budget is only 30 for every 10.
@@ -161,7 +161,7 @@ test "booking has the delays of fixed budgets, and still speeds up the renders" 
     (40_000, Policy.sharing, 0, 7708us, 2_005_173_561),
     (40_000, Policy.booking, 0, 6084us, 1_958_250_000),
     (83_333, Policy.fixed, 0, 17_624us, 2_499_990_000),
-    (83_333, Policy.sharing, 120, 29_989us, 3_336_633_248),
+    (83_333, Policy.sharing, 120, 29_989us, 3_336_633_274),
     (83_333, Policy.booking, 0, 17_624us, 2_957_790_000),
   )
 
