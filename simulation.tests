@@ -207,6 +207,21 @@ test "equal playbacks that book borrow evenly, and no frame is late" {
   expect reports[..3].map(report => report.borrowed) == [300_710_380, 300_680_794, 300_761_087]
 }
 
+test "a slow playback leaves what it can't use for one that needs it" {
+  slow = steady_playback(budget: 90_000, rate: 50, frame_size: 1_500_000)
+  fast = steady_playback(budget: 30_000, rate: 200, frame_size: 3_000_000)
+  reports = run(workstation([slow, fast]), :booking, 10s)
+  expect reports.map(report => report.frames?.late) == [0, 0]
+  expect reports[1].borrowed == 448_354_400
+}
+
+test "a lone playback keeps even what it can't use from the renders" {
+  player = Core { ..workstation_playback(), budget: 280_000 }
+  cores = [player] + List.filled(3, Core { task: :render(900), budget: 40_000 })
+  reports = run(workstation(cores), :booking, 10s)
+  expect reports[0].lent == 1_316_000_000 and reports[0].frames?.late == 0
+}
+
 type Small = Int where 1 <= it <= 30
 type SampleTask = idle | render(Small) | playback(Small, Small, [Small; 3])
 data SampleCore { task: SampleTask, budget: u8, is_protected: Bool }
