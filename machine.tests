@@ -1,3 +1,4 @@
+import random
 import ./simulation { Core, Playback }
 
 test "playback starts each period with what it booked" {
@@ -15,5 +16,47 @@ test "playback starts each period with what it booked" {
     :playback(player) = machine.cpus[0].work else panic("core 0 plays back")
     expect player.booking(start, start + 10, budget: 30) == booked
     expect machine.regulator.accounts[0].limit() == booked
+  }
+}
+
+// Every core has a budget, since a paused core with none is served ahead of the bookings.
+test "no playback starts a period short while another holds more than it can use" (seed: Int) {
+  var rng = random.new(seed), cores = List<Core>()
+  for _ in 0..rng.between(2, 6) {
+    rate = rng.between(1, 10)
+    frames = Playback {
+      rate,
+      frame_interval: rng.between(5, 40) * 1us,
+      frame_sizes: [rng.between(1, 200)],
+    }
+
+    task: Task = if rng.chance(0.8) { :playback(frames) } else { :render(rate) }
+    cores.push(Core { task, budget: rng.between(1, 100), is_protected: rng.chance(0.2) })
+  }
+
+  total = cores.sum(core => core.budget)
+  scenario = Scenario {
+    bus_capacity: 30,
+    period: 10us,
+    total,
+    loan_size: rng.between(1, 20),
+    cores,
+  }
+
+  var machine = Machine.new(scenario, :booking)
+  for start in 10..200 by 10 {
+    machine.run_period(end: start, book_until: start + 10)
+
+    var is_one_short = false, has_one_too_much = false
+    for core, account in machine.regulator.accounts {
+      :playback(player) = machine.cpus[core].work else continue
+      needed = player.booking(start, start + 10, budget: 0)
+      if account.limit() < needed { is_one_short = true }
+      if not account.is_protected and account.limit() > player.playback.rate * 10 {
+        has_one_too_much = true
+      }
+    }
+
+    expect not (is_one_short and has_one_too_much)
   }
 }
