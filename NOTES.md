@@ -11,7 +11,7 @@
 8. The line always holds every core exactly once.
 9. A core can always use what it booked, up to its budget, whatever the others do, unless it gives that up by finishing early.
 10. If a core starts a period with less than it booked, the pool is empty, and at most one core that didn't book has borrowed.
-11. Under `booking`, playback lends nothing in a period in which it has work.
+11. Under `booking`, playback with work is always allowed its budget, or its rate times the period if that's less.
 12. Finishing early never lowers the core's limit below its count, and never lowers another core's limit.
 13. The handlers, booking and finishing early always finish, and never panic or allocate, given a core that exists.
 
@@ -36,6 +36,7 @@
 - A core that's resumed within a period still counts as paused in it, and so has its whole budget in the next (rule 6).
 - A core's reported donation is the highest that what it has lent, plus what it has in the pool, has been in this period.
 - Under `booking`, every playback core books each period after the first, and no other core books. Its work is what its unfinished frames still need, counting those that arrive before the period ends. With no work it books 0. Otherwise it books its work, or its rate times the period if that's less, but at least its budget. A period that the run's end cuts short is booked as a whole one.
+- Those bookings are over their budgets by some amount in all, counting protected playback's. The unprotected playbacks with work then book less by up to that much, lowest-numbered first, each down to its rate times the period at most.
 - Accesses that slip past a limit come out of that period's loans, and the core gets the fewest that let it run. If the pool can't cover them, the core gets what there is and is paused. It owes nothing in a later period.
 - Simulated cores that overflow in the same microsecond are served in the line's order. Each gets all that it needs for that microsecond before the next is served.
 - A loan isn't taken back, however large it is. It's reported as borrowed and lent even if the period ends before it's used.

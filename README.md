@@ -54,7 +54,7 @@ fn main() {
 
 That prints playback's delays, each core's accesses, loans, overflows and pauses, and what sharing and booking gained. For the numbers themselves, call the result's `reports(policy)`, `render_gain()` for sharing and `render_gain(:booking)`, or `simulation.run(scenario, :sharing, 10s)` for one policy. A frame's delay is how much later it finished than it would have with the machine to itself.
 
-The `booking` policy is sharing, with every playback core booking each period after the first. Its work is what its unfinished frames still need, counting those that arrive before the period ends. With no work it books 0. Otherwise it books its work, or its rate times the period if that's less, but never less than its budget.
+The `booking` policy is sharing, with every playback core booking each period after the first. Its work is what its unfinished frames still need, counting those that arrive before the period ends. With no work it books 0. Otherwise it books its work, or its rate times the period if that's less, but at least its budget. If some playbacks book more than their budgets, the unprotected ones with work then book less, by up to that much in all, lowest-numbered first. Each goes down at most to its rate times the period, so it lends only what it can't use.
 
 The model is simple. An overloaded bus slows all the running cores by the same factor, interrupts take no time, and there are no caches.
 
@@ -211,7 +211,7 @@ These hold for the simulated machine, with any number of cores, in every period 
 - Each core has the limit that the regulator gave it, and is paused exactly when the regulator says so.
 - No core makes more accesses than its grant, and together they make no more than the total.
 - A core is paused only when it has used its grant and the pool is empty. It then makes no accesses until the next period, when it has its whole budget.
-- Under `booking`, playback lends nothing in a period in which it has work. Working out when it has work, and how much to book, is only tested.
+- Under `booking`, playback with work is allowed its budget, or its rate times the period if that's less, and lends none of that. Working out when it has work, and how much to book, is only tested.
 
 And these hold for the results:
 
@@ -227,6 +227,7 @@ The proofs about the machine and the results cover calls that return. The simula
 - The prediction's exact formula, which donors lend as a period starts, the exact loans of paused cores when there are bookings or the pool runs out, and the regulator's answers as a whole, are compared with a regulator that hands out single tokens.
 - The bus's shares, the timing of events, the order in which simulated cores are served, playback's bookings and delays, and the exact numbers in each report, loans included, are compared with a simulation that visits every access, on up to 70 cores. A run of 300 cores is compared with answers worked out by hand.
 - Equal cores that borrow from an idle one, by overflowing together or by booking, end up no further apart than one loan, plus a 1,024th of a loan for each period. That's checked for up to 8 of them, with random pools, budgets and loan sizes. Equal renders or playbacks are also checked on seven simulated machines, with up to 31 renders.
+- Under `booking`, if every core has a budget, no playback starts a booked period with less than it needs while an unprotected one has more than its rate can use.
 - Runs with numbers of every allowed size don't panic, carry more than the bus can, or report a negative delay. An unregulated run has no pauses or loans.
 - `render_gain`, its percentage and the printed tables are compared with answers worked out by hand.
 

@@ -169,12 +169,11 @@ pub spec fn Machine.is_between_periods(self) -> Bool {
   }
 }
 
-// Whether each playback core that has work before `end` has donated nothing in this period.
+// Whether each core has kept what it's promised for the period from now to `end`.
 pub spec fn Machine.is_booked_until(self, end: Int) -> Bool {
   every core, cpu in @cpus {
-    if cpu.has_work_before(end) {
-      @regulator.accounts[core].predicted == @regulator.accounts[core].budget
-    }
+    account = @regulator.accounts[core]
+    min(account.limit(), account.predicted) >= cpu.promised(account.budget, @now, end)
   }
 }
 
@@ -256,11 +255,13 @@ pub fn Machine.run_period(edit self, end: Int, book_until: Int?) {
     )
   }
 
-  // Playback that booked lends nothing in a period in which it has work.
+  // Playback that booked lends only what it can't use, in a period in which it has work.
   claim if book_until is some(next_end) { @is_booked_until(next_end) }
   claim if (old self).is_booked_until(end) {
     every core, before in old @cpus {
-      if before.has_work_before(end) { @cpus[core].totals.lent == before.totals.lent }
+      budget = @regulator.accounts[core].budget
+      @cpus[core].totals.lent - before.totals.lent
+        <= budget - before.promised(budget, old @now, end)
     }
   }
 
@@ -320,10 +321,18 @@ spec fn Cpu.has_work_before(self, end: Int) -> Bool {
   @work is :playback(player) and player.arrives_at < end
 }
 
-// Only playback books. It books at least its budget if it has work, and otherwise 0.
-spec fn Cpu.may_book(self, booking: Booking?, budget: Int, end: Int) -> Bool {
+// Under booking, playback with work is promised its budget, or all that its rate can use if that's
+// less.
+spec fn Cpu.promised(self, budget: Int, start: Int, end: Int) -> Int {
+  :playback(player) = @work else return 0
+  if @has_work_before(end) { min(budget, player.playback.rate * (end - start)) } else { 0 }
+}
+
+// Only playback books. It books at least what it's promised if it has work, and otherwise 0.
+spec fn Cpu.may_book(self, booking: Booking?, budget: Int, start: Int, end: Int) -> Bool {
   booked = booking else return @work is not :playback(_)
-  @work is :playback(_) and if @has_work_before(end) { booked >= budget } else { booked == 0 }
+  @work is :playback(_)
+    and if @has_work_before(end) { booked >= @promised(budget, start, end) } else { booked == 0 }
 }
 
 fn book_playback(edit regulator: Regulator, cpus: [Cpu], start: Int, end: Int) {
@@ -332,14 +341,29 @@ fn book_playback(edit regulator: Regulator, cpus: [Cpu], start: Int, end: Int) {
   claim regulator.has_settings_of(old regulator)
     and identical(regulator.accounts, old regulator.accounts)
   claim every core, cpu in cpus {
-    cpu.may_book(regulator.bookings[core], regulator.accounts[core].budget, end)
+    cpu.may_book(regulator.bookings[core], regulator.accounts[core].budget, start, end)
   }
 
+  var over_budgets: i128 = 0  // One booking alone can nearly fill an Int.
   for core, cpu in cpus {
     invariant every other in core..cpus.size { regulator.bookings[other] is none }
 
-    if cpu.work is :playback(player) {
-      regulator.book(core, player.booking(start, end, regulator.accounts[core].budget))
+    :playback(player) = cpu.work else continue
+    budget = regulator.accounts[core].budget
+    booked = player.booking(start, end, budget)
+    regulator.book(core, booked)
+    over_budgets += max(booked - budget, 0)
+  }
+
+  // Slow playback makes room for that, and no more, since renders could borrow the rest and crowd
+  // the bus.
+  for core, cpu in cpus {
+    :playback(player) = cpu.work else continue
+    if regulator.bookings[core] is some(booked) and not regulator.accounts[core].is_protected {
+      unusable = max(booked - player.usable(start, end), 0)
+      given_up = Int(min(over_budgets, unusable))
+      regulator.book(core, booked - given_up)
+      over_budgets -= given_up
     }
   }
 }

@@ -34,6 +34,8 @@ fn run_cpus(scenario: Scenario, policy: Policy, end: Int) -> List<PlainCpu> {
           regulator.cores[core].booking =
             cpu.booking(now, scenario.period.micros(), scenario.cores[core].budget)
         }
+
+        make_room(edit regulator, scenario)
       }
 
       regulator.start_period(counts)
@@ -72,6 +74,22 @@ fn run_cpus(scenario: Scenario, policy: Policy, end: Int) -> List<PlainCpu> {
   }
 
   cpus
+}
+
+// For each access that's booked over a budget, the first playback that can spare one books one
+// less.
+fn make_room(edit regulator: PlainRegulator, scenario: Scenario) {
+  for _ in 0..regulator.cores.sum(core => max((core.booking else 0) - core.budget, 0)) {
+    for number, edit core in regulator.cores {
+      if scenario.cores[number].task is :playback(playback)
+          and not core.is_protected
+          and core.booking is some(booked)
+          and booked > playback.rate * scenario.period.micros() {
+        core.booking = booked - 1
+        break
+      }
+    }
+  }
 }
 
 fn PlainCpu.receive_frame(edit self, now: Int) {

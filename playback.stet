@@ -70,14 +70,17 @@ pub fn Player.advance(edit self, accesses: Accesses, now: Int) {
   @load_frame()
 }
 
-// What to book for the period from `start` to `end`, on a core that has this budget.
+// The most accesses that it can make from `start` to `end`.
+pub fn Player.usable(self, start: Int, end: Int) -> Booking { @playback.rate * (end - start) }
+
+// What to book for the period from `start` to `end`, on a core that has this budget, unless other
+// playback needs some of that.
 pub fn Player.booking(self, start: Int, end: Int, budget: Accesses) -> Booking {
-  // Playback keeps its whole budget while it has work, and none of it otherwise.
+  // Playback asks for its whole budget while it has work, and none of it otherwise.
   claim if @arrives_at < end { result >= budget } else { result == 0 }
 
   if @arrives_at >= end { return 0 }
-  usable = @playback.rate * (end - start)
-  max(Int(min(@work_before(end), usable)), budget)
+  max(Int(min(@work_before(end), @usable(start, end))), budget)
 }
 
 // What the unfinished frames that arrive before `end` still need, given that there is one.

@@ -71,10 +71,12 @@ pub fn run(scenario: Scenario, policy: Policy, time: RunTime) -> List<CoreReport
       }
   }
 
-  // Under `booking`, playback donates nothing in a period in which it has work, so it lends
-  // nothing.
-  claim before Machine.run_period(current, period_end, _) {
-    if policy is :booking { current.is_booked_until(period_end) }
+  // Under `booking`, playback with work is allowed its budget, or its rate times the period if
+  // that's less.
+  claim before Machine.run_period(current, _, _) {
+    if policy is :booking {
+      current.is_booked_until(current.now + scenario.period.micros())
+    }
   }
 
   claim terminates

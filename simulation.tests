@@ -391,6 +391,14 @@ test "loans far larger than the bus can use are totaled exactly" {
   expect reports[0].borrowed == expected and reports[1].lent == expected
 }
 
+test "bookings that add up to more than an Int holds still get what slow playback can't use" {
+  frames = Playback { rate: 1 << 20, frame_interval: 1s, frame_sizes: [(1 << 48) - 1] }
+  slow = Core { task: :playback(Playback { ..frames, rate: 1 }), budget: 1 << 47 }
+  cores = [slow] + List.filled(3, Core { task: :playback(frames), budget: 1 })
+  reports = run(Scenario { ..workstation(cores), period: 1200h }, :booking, 2400h)
+  expect reports[0].lent == (1 << 47) - 1200h.micros()
+}
+
 // A number from `low` to `high` that's often at either end, and otherwise of any magnitude.
 fn any_magnitude(edit rng: random.Rng, low: Int, high: Int) -> Int {
   match rng.below(4) {
