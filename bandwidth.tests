@@ -514,6 +514,24 @@ test "a core that slipped past its limit stays paused until its loans cover that
   expect regulator.limits() == [18, 0, 72] and not regulator.accounts[2].is_paused
 }
 
+test "a paused core is served for the highest count that its overflows gave" {
+  (count, limit, is_paused, pool) = each((25, 60, false, 15), (50, 50, true, 0))
+  var regulator = regulator_of([60, 40], loan_size: 10)
+  for reported in [40, 55, 42] { expect regulator.on_overflow(1, reported) == :pause }
+
+  regulator.finish_early(0, count)
+  expect regulator.accounts[1].limit() == limit and regulator.accounts[1].is_paused == is_paused
+  expect regulator.pool() == pool
+}
+
+test "a new period forgets a paused core's highest count" {
+  var regulator = regulator_of([60, 0], loan_size: 10)
+  for reported in [0, 25] { expect regulator.on_overflow(1, reported) == :pause }
+
+  regulator.start_period([0, 25])
+  expect regulator.limits() == [30, 10] and regulator.pauses() == [false, false]
+}
+
 test "a core that was paused has its whole budget in the next period, even if it was resumed" {
   var regulator = regulator_of([60, 10, 30], loan_size: 10)
   regulator.start_period([0, 10, 30])
