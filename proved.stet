@@ -11,6 +11,13 @@ pub type Call =
 // What a core can do within a period, at some count.
 pub type Event = overflow(Accesses) | finish(Accesses)
 
+fn report(edit regulator: Regulator, core: Size, event: Event) {
+  match event {
+    :overflow(count) => _ = regulator.on_overflow(core, count)
+    :finish(count) => regulator.finish_early(core, count)
+  }
+}
+
 // Books a period for a core and starts it. The other cores overflow or finish early first, and then
 // this one asks to go on after `count` accesses.
 pub fn verdict_after_booking(
@@ -35,13 +42,34 @@ pub fn verdict_after_booking(
       not regulator.accounts[core].is_paused and regulator.accounts[core].limit() >= promised
     }
 
-    match event {
-      :overflow(other_count) => _ = regulator.on_overflow(other, other_count)
-      :finish(other_count) => regulator.finish_early(other, other_count)
-    }
+    report(edit regulator, other, event)
   }
 
   regulator.on_overflow(core, count)
+}
+
+// A core overflows at `count`, and the events follow for as long as it's paused. Returns the
+// highest count that its overflows gave.
+pub fn highest_count_in_pause(
+  edit regulator: Regulator,
+  core: Size,
+  count: Accesses,
+  events: [(Size, Event)],
+) -> Accesses {
+  require core < regulator.accounts.size
+
+  // It's only resumed with a limit that its counter has yet to reach.
+  claim regulator.accounts[core].is_paused or regulator.accounts[core].limit() > result
+
+  _ = regulator.on_overflow(core, count)
+  var highest = count
+  for (other, event) in events {
+    if not regulator.accounts[core].is_paused { break }
+    report(edit regulator, other, event)
+    if other == core and event is :overflow(later) { highest = max(highest, later) }
+  }
+
+  highest
 }
 
 // Makes the calls until a paused core with no budget gets a loan, and counts the later periods that

@@ -77,3 +77,15 @@ test "a core can use what it booked after another has taken all of the pool" {
   )
   expect verdict == :run(40) and regulator.pool() == 0
 }
+
+test "a core that goes on counting while it's paused is resumed past all of that" {
+  var regulator = Regulator.new(100, [Reservation { budget: 60 }, Reservation { budget: 40 }], 10)
+  events: List<(Size, Event)> = [
+    (1, :overflow(71)),
+    (0, :finish(45)),
+    (0, :finish(0)),
+    (1, :overflow(99)),
+  ]
+  expect highest_count_in_pause(edit regulator, 1, 40, events) == 71
+  expect regulator.accounts[1].limit() == 80
+}
