@@ -14,6 +14,7 @@
 11. Under `booking`, playback with work is always allowed its budget, or its rate times the period if that's less.
 12. Finishing early never lowers the core's limit below its count, and never lowers another core's limit.
 13. The handlers, booking and finishing early always finish, and never panic or allocate, given a core that exists.
+14. Within a period, a core is only resumed with a limit above every count that its overflows gave in that pause.
 
 ## Other rules
 - Protection is a mark that the user sets on any core, playback or not. A protected core may borrow.
@@ -32,7 +33,7 @@
 - The first paused core with no budget gets its one loan even if it booked less, and that loan counts toward its booking.
 - A core may finish early at any time, and more than once. It donates its limit, less what it has borrowed, less its count, if that's more than 0. That includes what it was predicted to need, booked or was promised after a pause. It keeps its loans, and no prediction or booking changes. A core that doesn't exist is refused.
 - A protected core that finishes early gives up nothing (rule 1). Nor does a paused one, whatever count it gives, since its overflow showed that it had nothing left (rule 3).
-- When a core gives something up, the paused cores borrow at once (rule 5), in the line's order, with or without a budget, and even before the donor can take anything back. Each is served as if the overflow that paused it came again.
+- When a core gives something up, the paused cores borrow at once (rule 5), in the line's order, with or without a budget, and even before the donor can take anything back. Each is served for the highest count that its overflows have given in this pause. A new period forgets that count.
 - A core that's resumed within a period still counts as paused in it, and so has its whole budget in the next (rule 6).
 - A core's reported donation is the highest that what it has lent, plus what it has in the pool, has been in this period.
 - Under `booking`, every playback core books each period after the first, and no other core books. Its work is what its unfinished frames still need, counting those that arrive before the period ends. With no work it books 0. Otherwise it books its work, or its rate times the period if that's less, but at least its budget. A period that the run's end cuts short is booked as a whole one.

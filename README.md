@@ -137,7 +137,7 @@ fn main() {
 
 - **The rest** is the core's limit, less what it has borrowed, less its count. That goes into the pool, and its limit falls by as much. If it's 0 or less, nothing changes. It includes what the core was predicted to need, booked or was promised after a pause. The core keeps any loan, and no prediction or booking changes.
 - **A protected core gives up nothing,** since its budget is never lent. Nor does a paused core, which has nothing left.
-- **Paused cores borrow at once,** in the line's order, as if the overflows that paused them came again. One that's resumed still has its whole budget in the next period.
+- **Paused cores borrow at once,** in the line's order. Each is served for the highest count that its overflows have given in this pause and this period. One that's resumed still has its whole budget in the next period.
 - **If the core has work again,** it overflows as usual, and takes back what's left, borrows or is paused. It may finish early again.
 - **Its `donation()`** is the highest that what it has lent, plus what it has in the pool, has been in this period.
 
@@ -166,6 +166,7 @@ These hold after any sequence of calls.
 
 - A core is never told to run past its grant.
 - A core is paused only when it has used its grant and the pool is empty. It stays paused until a new period, or another core's early finish, gives it more.
+- Within a period, it's only resumed with a limit above every count that its overflows gave in that pause (proved.stet).
 - An overflow below the limit changes nothing. No overflow lowers the core's own limit, or changes another core's limit or any prediction.
 - A core that overflows takes back what's left of its own donation before it borrows. It borrows whole loans, unless it empties the pool, and those never put its limit more than `loan_size` past its count.
 - Within a period, loans come from the lowest-numbered donor first.
@@ -190,7 +191,7 @@ These hold after any sequence of calls.
 - The core donates exactly the rest of its own budget, and its limit falls by as much. If it has no rest, or is protected or paused, nothing changes.
 - That never lowers its limit below its count, lowers another core's limit, or changes a prediction or a booking.
 - Only paused cores borrow during the call, and none stays paused unless the pool is empty. None borrows while one that's ahead of it in the line stays paused.
-- Each gets the fewest whole loans that take it past the count that paused it. If the pool ends up empty, the exact amounts are only tested.
+- Each gets the fewest whole loans that take it past the highest count of its pause. If the pool ends up empty, the exact amounts are only tested.
 
 **The line**
 

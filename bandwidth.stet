@@ -45,8 +45,10 @@ pub type Account {
   pub readonly is_paused: Bool = false,
   pub readonly was_paused: Bool = false,  // Whether it has been paused at any time in this period.
 
+  // The highest count that its latest request for a loan has to cover.
+  internal readonly asked_at: Accesses = 0,
+
   donated: Accesses = 0,     // The most that `lent` and `pooled` have added up to.
-  asked_at: Accesses = 0,    // Its count when it last asked for a loan.
   is_waiting: Bool = false,  // Whether it needed a loan, when paused cores were last served.
 }
   // A protected core never has its budget lent away, or even offered.
@@ -537,19 +539,22 @@ pub fn Regulator.on_overflow(edit self, core: Size, count: Accesses) -> Verdict 
   }
 
   // A paused core stays paused, and no other core loses what it was told that it could use.
-  claim if (old @accounts)[core].is_paused { identical(self, old self) }
+  claim if (old @accounts)[core].is_paused { @only_changed_request(core, old self) }
   claim @only_affected(core, old self)
 
   // No prediction, donation or booking changes, and nor does the line.
   claim @has_predictions_of(old self) and @has_donations_of(old self) and @has_line_of(old self)
   claim @bookings == old @bookings
 
-  // A pause is remembered, and so is its count.
+  // A pause is remembered, and so is its highest count.
   claim every other, account in @accounts {
     earlier = (old @accounts)[other]
     account.was_paused == (earlier.was_paused or account.is_paused)
       and if account.is_paused {
-        account.asked_at == if earlier.is_paused { earlier.asked_at } else { count }
+        account.asked_at == max(
+          if earlier.is_paused { earlier.asked_at } else { 0 },
+          if other == core { count } else { 0 },
+        )
       }
   }
 
@@ -591,7 +596,11 @@ pub fn Regulator.on_overflow(edit self, core: Size, count: Accesses) -> Verdict 
   claim never allocates
   claim terminates
 
-  if @accounts[core].is_paused { return :pause }
+  if @accounts[core].is_paused {
+    @accounts[core].asked_at = max(@accounts[core].asked_at, count)
+    return :pause
+  }
+
   if count < @accounts[core].limit() { return :run(@accounts[core].limit() - count) }
 
   // A core that outran its prediction takes back all that's left of its own donation.
@@ -791,8 +800,8 @@ spec fn Regulator.has_served(self, account: Account, before: Account) -> Bool {
   @has_answered_again(account, before)
 }
 
-// Whether a core has had the fewest whole loans since `before` that take it past the count that
-// paused it, or else all of the pool. It's paused exactly if that was too little.
+// Whether a core has had the fewest whole loans since `before` that take it past its highest
+// count, or else all of the pool. It's paused exactly if that was too little.
 pub spec fn Regulator.has_answered_again(self, account: Account, before: Account) -> Bool {
   loan = account.borrowed - before.borrowed
   account.is_paused == (account.limit() <= before.asked_at)
@@ -880,6 +889,19 @@ pub spec fn Regulator.served_in_line(self, bookings: [Booking?]) -> Bool {
       }
     }
   }
+}
+
+// Whether nothing has changed since `before`, apart from what this core is asking for.
+pub spec fn Regulator.only_changed_request(self, core: Size, before: Regulator) -> Bool {
+  identical(self, Regulator { ..before, accounts: @accounts })
+    and @accounts.size == before.accounts.size
+    and every other, account in @accounts {
+      earlier = before.accounts[other]
+      identical(
+        account,
+        if other == core { Account { ..earlier, asked_at: account.asked_at } } else { earlier },
+      )
+    }
 }
 
 // Whether every other core has the limit that it had before, and is as paused as it was.

@@ -15,7 +15,7 @@ pub data PlainCore {
   borrowed_this_period: Int = 0,
   lent_this_period: Int = 0,
   donation: Int = 0,
-  refused_count: Int? = none,  // Its count when it was last paused in this period.
+  refused_count: Int? = none,  // The highest count of its last pause in this period.
   booking: Int? = none,
   tally: Int = 0,
   times_passed_over: Int = 0,
@@ -129,6 +129,10 @@ fn PlainRegulator.borrow_token(edit self, number: Int) {
 
 // Whether a core that has made `count` accesses may make another.
 pub fn PlainRegulator.allows(edit self, number: Int, count: Int) -> Bool {
+  if @cores[number].is_paused {
+    @cores[number].refused_count = max(@cores[number].refused_count else 0, count)
+  }
+
   while not @cores[number].is_paused and count >= @cores[number].tokens {
     if @pool.has(number) {
       @cores[number].tokens += @pool.count(donor => donor == number)

@@ -64,6 +64,12 @@ pub fn highest_count_in_pause(
   _ = regulator.on_overflow(core, count)
   var highest = count
   for (other, event) in events {
+    invariant if regulator.accounts[core].is_paused {
+      regulator.accounts[core].asked_at >= highest
+    } else {
+      regulator.accounts[core].limit() > highest
+    }
+
     if not regulator.accounts[core].is_paused { break }
     report(edit regulator, other, event)
     if other == core and event is :overflow(later) { highest = max(highest, later) }

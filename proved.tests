@@ -37,17 +37,20 @@ test "paused cores take turns when the only donations come from finishing early"
   budgets: List<Accesses> = [20, 1, 0, 0, 0]
   var regulator = Regulator.new(21, budgets.map(budget => Reservation { budget }), loan_size: 5)
 
+  // A loan of 5 can't resume a core that has slipped to 21, but it's still that core's turn.
+  (count, stays_paused) = each((1, false), (21, true))
   var calls = List<Call>()
   for _ in 0..10 {
     calls.extend([:book(0, 20), :start_period([15, 1, 0, 0, 0])])
-    for core in 1..5 { calls.push(:on_overflow(core, 21)) }
+    for core in 1..5 { calls.push(:on_overflow(core, count)) }
     calls.push(:finish_early(0, 15))
   }
 
   core = each(2..5)
   expect regulator.on_overflow(core, 0) == :pause
   expect periods_passed_over(edit regulator, core, calls) == core - 1
-  expect regulator.accounts[core].borrowed == 5 and not regulator.accounts[core].is_paused
+  expect regulator.accounts[core].borrowed == 5
+  expect regulator.accounts[core].is_paused == stays_paused
 }
 
 test "a core with a large tally waits until it's overdue" {
@@ -87,5 +90,5 @@ test "a core that goes on counting while it's paused is resumed past all of that
     (1, :overflow(99)),
   ]
   expect highest_count_in_pause(edit regulator, 1, 40, events) == 71
-  expect regulator.accounts[1].limit() == 80
+  expect regulator.accounts[1].limit() == 75
 }
