@@ -532,6 +532,60 @@ test "a new period forgets a paused core's highest count" {
   expect regulator.limits() == [30, 10] and regulator.pauses() == [false, false]
 }
 
+// Cores 1 and 2 are paused, and core 1 has then finished early.
+fn with_withdrawn_request() -> Regulator {
+  var regulator = regulator_of([30, 30, 40], loan_size: 10)
+  for core in [1, 2] { regulator.run_until_paused(core) }
+  regulator.finish_early(1, 30)
+  regulator
+}
+
+test "a paused core that has finished early leaves the loan to one with work" {
+  var regulator = with_withdrawn_request()
+  regulator.finish_early(0, 20)
+  expect regulator.limits() == [20, 30, 50] and regulator.pauses() == [false, true, false]
+}
+
+test "a request stays withdrawn, even beside a pool, until the core overflows at its limit" {
+  var regulator = with_withdrawn_request()
+  regulator.finish_early(0, 5)
+  if each(false, true) { expect regulator.on_overflow(1, 29) == :pause }
+  expect regulator.limits() == [5, 30, 50] and regulator.pauses() == [false, true, false]
+  expect regulator.pool() == 15
+
+  expect regulator.on_overflow(1, 30) == :run(10)
+}
+
+test "a core that asks again is served for the highest count of its whole pause" {
+  var regulator = regulator_of([60, 40], loan_size: 10)
+  expect regulator.on_overflow(1, 55) == :pause
+  regulator.finish_early(1, 55)
+
+  if each(false, true) { expect regulator.on_overflow(1, 42) == :pause }
+  regulator.finish_early(0, 25)
+  expect regulator.on_overflow(1, 42) == :run(18)
+}
+
+test "a protected core can withdraw its request too" {
+  reservations = [Reservation { budget: 60 }, Reservation { budget: 40, is_protected: true }]
+  var regulator = Regulator.new(100, reservations, loan_size: 10)
+  regulator.run_until_paused(1)
+  regulator.finish_early(1, 40)
+  regulator.finish_early(0, 25)
+  expect regulator.limits() == [25, 40] and regulator.pauses() == [false, true]
+}
+
+test "the next period treats a core that withdrew like any paused core" {
+  var regulator = regulator_of([60, 40, 0], loan_size: 10)
+  for core in [1, 2] {
+    regulator.run_until_paused(core)
+    regulator.finish_early(core, 0)
+  }
+
+  regulator.start_period([0, 0, 0])
+  expect regulator.limits() == [30, 40, 10] and regulator.pauses() == [false, false, false]
+}
+
 test "a core that was paused has its whole budget in the next period, even if it was resumed" {
   var regulator = regulator_of([60, 10, 30], loan_size: 10)
   regulator.start_period([0, 10, 30])
