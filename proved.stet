@@ -78,6 +78,29 @@ pub fn highest_count_in_pause(
   highest
 }
 
+// A paused core finishes early, and the events follow, up to one in which it would ask again.
+pub fn finish_while_paused(
+  edit regulator: Regulator,
+  core: Size,
+  count: Accesses,
+  events: [(Size, Event)],
+) {
+  require core < regulator.accounts.size and regulator.accounts[core].is_paused
+
+  // With no work, it takes nothing from the others, whatever they donate.
+  claim regulator.accounts[core].borrowed == (old regulator).accounts[core].borrowed
+  claim regulator.accounts[core].is_paused
+
+  regulator.finish_early(core, count)
+  for (other, event) in events {
+    if other == core and event is :overflow(later) and later >= regulator.accounts[core].limit() {
+      break
+    }
+
+    report(edit regulator, other, event)
+  }
+}
+
 // Makes the calls until a paused core with no budget gets a loan, and counts the later periods that
 // had a donation, as they started or from an early finish, and left it paused.
 pub fn periods_passed_over(edit regulator: Regulator, core: Size, calls: [Call]) -> Size {

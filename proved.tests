@@ -92,3 +92,14 @@ test "a core that goes on counting while it's paused is resumed past all of that
   expect highest_count_in_pause(edit regulator, 1, 40, events) == 71
   expect regulator.accounts[1].limit() == 75
 }
+
+test "a core that finished while it was paused leaves all of the pool to the others" {
+  var regulator = Regulator.new(100, [Reservation { budget: 60 }, Reservation { budget: 40 }], 10)
+  expect regulator.on_overflow(1, 40) == :pause
+  finish_while_paused(edit regulator, 1, 40, [
+    (1, :overflow(39)),
+    (0, :finish(25)),
+    (1, :finish(0)),
+  ])
+  expect regulator.pool() == 35
+}
