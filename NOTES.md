@@ -5,16 +5,16 @@
 2. A core borrows only what others have donated.
 3. A core with nothing left is paused, and stays paused until it gets more.
 4. Each period's grants add up exactly to the configured total.
-5. No core is paused while it, or the pool, has anything left.
+5. No core is paused while it has anything left, nor while the pool has, unless it has withdrawn its request.
 6. A core that was paused has its whole budget in the next period, so a wrong prediction can't starve it. Only finishing early in that period gives any of it up.
-7. No core waits for ever while others borrow. A paused core with no budget gets a loan within twice as many periods that have a donation as there are cores.
+7. No core waits for ever while others borrow. A paused core with no budget gets a loan within twice as many periods that have a donation as there are cores, not counting those in which it finishes early.
 8. The line always holds every core exactly once.
 9. A core can always use what it booked, up to its budget, whatever the others do, unless it gives that up by finishing early.
 10. If a core starts a period with less than it booked, the pool is empty, and at most one core that didn't book has borrowed.
 11. Under `booking`, playback with work is always allowed its budget, or its rate times the period if that's less.
 12. Finishing early never lowers the core's limit below its count, and never lowers another core's limit.
 13. The handlers, booking and finishing early always finish, and never panic or allocate, given a core that exists.
-14. Within a period, a core is only resumed with a limit above every count that its overflows gave in that pause.
+14. Within a period, a core is only resumed with a limit above every count that its overflows gave in that pause, and never while its request is withdrawn.
 
 ## Other rules
 - Protection is a mark that the user sets on any core, playback or not. A protected core may borrow.
@@ -33,7 +33,8 @@
 - The first paused core with no budget gets its one loan even if it booked less, and that loan counts toward its booking.
 - A core may finish early at any time, and more than once. It donates its limit, less what it has borrowed, less its count, if that's more than 0. That includes what it was predicted to need, booked or was promised after a pause. It keeps its loans, and no prediction or booking changes. A core that doesn't exist is refused.
 - A protected core that finishes early gives up nothing (rule 1). Nor does a paused one, whatever count it gives, since its overflow showed that it had nothing left (rule 3).
-- When a core gives something up, the paused cores borrow at once (rule 5), in the line's order, with or without a budget, and even before the donor can take anything back. Each is served for the highest count that its overflows have given in this pause. A new period forgets that count.
+- A paused core that finishes early, protected or not, withdraws its request for the rest of that period. It stays paused, borrows nothing and holds up nobody. If it overflows at or past its limit, it's asking again, in the same pause. It can still be passed over, and the next period treats it like any paused core.
+- When a core gives something up, the paused cores that are asking borrow at once (rule 5), in the line's order, with or without a budget, and even before the donor can take anything back. Each is served for the highest count that its overflows have given in this pause. A new period forgets that count.
 - A core that's resumed within a period still counts as paused in it, and so has its whole budget in the next (rule 6).
 - A core's reported donation is the highest that what it has lent, plus what it has in the pool, has been in this period.
 - Under `booking`, every playback core books each period after the first, and no other core books. Its work is what its unfinished frames still need, counting those that arrive before the period ends. With no work it books 0. Otherwise it books its work, or its rate times the period if that's less, but at least its budget. A period that the run's end cuts short is booked as a whole one.

@@ -137,7 +137,8 @@ fn main() {
 
 - **The rest** is the core's limit, less what it has borrowed, less its count. That goes into the pool, and its limit falls by as much. If it's 0 or less, nothing changes. It includes what the core was predicted to need, booked or was promised after a pause. The core keeps any loan, and no prediction or booking changes.
 - **A protected core gives up nothing,** since its budget is never lent. Nor does a paused core, which has nothing left.
-- **Paused cores borrow at once,** in the line's order. Each is served for the highest count that its overflows have given in this pause and this period. One that's resumed still has its whole budget in the next period.
+- **A paused core withdraws its request** for the rest of the period. It stays paused, borrows nothing even if the pool has something, and holds up nobody behind it. If it overflows at or past its limit, it's asking again, and borrows or waits like any other. The next period treats it like any paused core.
+- **Paused cores that are asking borrow at once,** in the line's order. Each is served for the highest count that its overflows have given in this pause and this period. One that's resumed still has its whole budget in the next period.
 - **If the core has work again,** it overflows as usual, and takes back what's left, borrows or is paused. It may finish early again.
 - **Its `donation()`** is the highest that what it has lent, plus what it has in the pool, has been in this period.
 
@@ -165,7 +166,7 @@ These hold after any sequence of calls.
 **Overflows and pauses**
 
 - A core is never told to run past its grant.
-- A core is paused only when it has used its grant and the pool is empty. It stays paused until a new period, or another core's early finish, gives it more.
+- A core is paused only when it has used its grant, and the pool is empty for as long as it's asking. It stays paused until it gets more, from a new period, from another core's early finish, or by asking again after it withdrew.
 - Within a period, it's only resumed with a limit above every count that its overflows gave in that pause (proved.stet).
 - An overflow below the limit changes nothing. No overflow lowers the core's own limit, or changes another core's limit or any prediction.
 - A core that overflows takes back what's left of its own donation before it borrows. It borrows whole loans, unless it empties the pool, and those never put its limit more than `loan_size` past its count.
@@ -188,15 +189,16 @@ These hold after any sequence of calls.
 
 **Finishing early**
 
-- The core donates exactly the rest of its own budget, and its limit falls by as much. If it has no rest, or is protected or paused, nothing changes.
+- The core donates exactly the rest of its own budget, and its limit falls by as much. If it's paused, it only withdraws its request. Otherwise, if it has no rest or is protected, nothing changes.
 - That never lowers its limit below its count, lowers another core's limit, or changes a prediction or a booking.
-- Only paused cores borrow during the call, and none stays paused unless the pool is empty. None borrows while one that's ahead of it in the line stays paused.
+- A core that has withdrawn stays paused and borrows nothing for the rest of the period, unless it overflows at or past its limit (proved.stet). Then it's asking again. Nothing but its own early finish withdraws a core's request.
+- Only paused cores that are asking borrow during the call, and none of those stays paused unless the pool is empty. None borrows while one that's ahead of it in the line is left asking.
 - Each gets the fewest whole loans that take it past the highest count of its pause. If the pool ends up empty, the exact amounts are only tested.
 
 **The line**
 
 - The line holds every core exactly once, at first in order of number. Each period starts with it sorted, with the overdue cores first and the others by tally, and with overdue cores and ties in their old order. It doesn't change within a period. The tallies' formula, and exactly when a core is overdue, are only tested.
-- A paused core with no budget doesn't wait for ever while others borrow. With n cores, it gets a loan within 2n later periods that have a donation, even one from an early finish, whatever the other cores do or book (proved.stet). If the pool runs out, that loan may be as little as one access.
+- A paused core with no budget doesn't wait for ever while others borrow. With n cores, it gets a loan within 2n later periods that have a donation, even one from an early finish, whatever the other cores do or book (proved.stet). Periods in which it finishes early itself don't count. If the pool runs out, that loan may be as little as one access.
 
 **Time and panics**
 

@@ -45,6 +45,9 @@ pub type Account {
   pub readonly is_paused: Bool = false,
   pub readonly was_paused: Bool = false,  // Whether it has been paused at any time in this period.
 
+  // Whether it has finished early while it was paused, and hasn't asked for a loan since.
+  internal readonly has_withdrawn: Bool = false,
+
   // The highest count that its latest request for a loan has to cover.
   internal readonly asked_at: Accesses = 0,
 
@@ -59,8 +62,13 @@ pub type Account {
 
   // A paused core has nothing left.
   claim if @is_paused {
-    @was_paused and @asked_at >= @budget - @lent - @pooled + @borrowed
+    @was_paused and @pooled == 0 and @asked_at >= @budget - @lent + @borrowed
   }
+
+  claim if @has_withdrawn { @is_paused }
+
+// Whether the core is paused, and still wants a loan.
+fn Account.is_asking(self) -> Bool { @is_paused and not @has_withdrawn }
 
 // The most that the core has had lent or in the pool at once, in this period.
 pub fn Account.donation(self) -> Int {
@@ -112,11 +120,23 @@ fn Account.next_period(self, count: Accesses, booking: Booking?) -> Account {
   }
 }
 
-// Donates what's left of the core's own budget after `count`, and returns how much that was. A
-// paused core has already reached its limit, whatever the count says.
+// Takes up an overflow at or past the limit. A paused core's request is answered afresh, for the
+// highest count of its pause.
+fn Account.ask(edit self, count: Accesses) {
+  @asked_at = if @is_paused { max(@asked_at, count) } else { count }
+  @is_paused = false
+  @has_withdrawn = false
+
+  // A core that outran its prediction takes back all that's left of its own donation.
+  @pooled = 0
+}
+
+// Donates what's left of the core's own budget after `count`, and returns how much that was.
 fn Account.give_up_rest(edit self, count: Accesses) -> Accesses {
+  proved require not @is_paused
+
   rest = @limit() - @borrowed - count
-  if rest <= 0 or @is_protected or @is_paused { return 0 }
+  if rest <= 0 or @is_protected { return 0 }
 
   @pooled += rest
   @donated = max(@donated, @lent + @pooled)
@@ -156,11 +176,11 @@ pub type Regulator {
   // Everything that's borrowed comes out of a donation.
   claim @accounts.sum(account => account.borrowed) == @accounts.sum(account => account.lent)
 
-  // No core is paused until the search for donors has found that the pool is empty.
+  // No core is left asking until the search for donors has found that the pool is empty.
   claim @first_donor <= @accounts.size
   claim every core in 0..@first_donor { @accounts[core].pooled == 0 }
   claim every account in @accounts {
-    if account.is_paused { @first_donor == @accounts.size }
+    if account.is_asking() { @first_donor == @accounts.size }
   }
 
   // The line always holds every core exactly once.
@@ -316,6 +336,9 @@ pub fn Regulator.start_period(edit self, counts: [Accesses]) {
   claim every account in @accounts {
     account.donation() == account.pooled + account.lent and account.was_paused == account.is_paused
   }
+
+  // A core that withdrew its request is treated like any other paused core.
+  claim @has_no_withdrawals()
 
   // A wrong prediction can't starve a core for a second period.
   claim every core, account in @accounts {
@@ -487,16 +510,21 @@ fn Regulator.fill_bookings(edit self) {
 // A waiting core has already asked for a loan, so it's served as soon as anything is donated. One
 // that has borrowed enough by now is resumed with that alone.
 fn Regulator.serve_waiting_cores(edit self) {
-  proved require every account in @accounts { not account.is_paused }
+  proved require every account in @accounts {
+    if account.is_paused { account.has_withdrawn and not account.is_waiting }
+  }
+
   claim @only_made_loans(old self) and @bookings == old @bookings
   claim every core, account in @accounts { @has_served(account, (old @accounts)[core]) }
   claim if (old self).is_pool_empty() {
     every core, account in @accounts { account.borrowed == (old @accounts)[core].borrowed }
   }
 
-  claim @passed_no_paused_core(old self) and @drew_in_order(old self)
+  claim @passed_no_asking_core(old self) and @drew_in_order(old self)
   claim every place, core in @line {
-    if @accounts[core].is_paused and not (old self).is_pool_empty() { @lent_up_to(place, old self) }
+    if @accounts[core].is_asking() and not (old self).is_pool_empty() {
+      @lent_up_to(place, old self)
+    }
   }
 
   claim never panics
@@ -509,7 +537,7 @@ fn Regulator.serve_waiting_cores(edit self) {
 
     invariant every later in place..@line.size {
       @accounts[@line[later]].borrowed == (old @accounts)[@line[later]].borrowed
-        and not @accounts[@line[later]].is_paused
+        and not @accounts[@line[later]].is_asking()
     }
 
     core = @line[place]
@@ -531,15 +559,24 @@ fn Regulator.serve_waiting_cores(edit self) {
 pub fn Regulator.on_overflow(edit self, core: Size, count: Accesses) -> Verdict {
   require core < @accounts.size
 
+  spec before = (old @accounts)[core]
+  spec highest = if before.is_paused { max(before.asked_at, count) } else { count }
+
   // A core runs only as far as its limit, and is paused only when nothing is left for it.
   claim (result is :pause) == @accounts[core].is_paused
   claim if result is :run(more) { more > 0 and count + more == @accounts[core].limit() }
-  claim if result is :pause {
-    @is_pool_empty() and ((old @accounts)[core].is_paused or count >= @accounts[core].grant())
+  claim if result is :run(_) { @accounts[core].limit() > highest }
+  claim if @accounts[core].is_asking() { @is_pool_empty() and highest >= @accounts[core].grant() }
+
+  // Only a core's own overflow, at or past its limit, renews a request that it withdrew.
+  claim every other, account in @accounts {
+    account.has_withdrawn
+      == ((old @accounts)[other].has_withdrawn and (other != core or count < before.limit()))
   }
 
-  // A paused core stays paused, and no other core loses what it was told that it could use.
-  claim if (old @accounts)[core].is_paused { @only_changed_request(core, old self) }
+  // A core that was already asking stays paused, and no other core loses what it was told that it
+  // could use.
+  claim if before.is_asking() { @only_changed_request(core, old self) }
   claim @only_affected(core, old self)
 
   // No prediction, donation or booking changes, and nor does the line.
@@ -551,10 +588,7 @@ pub fn Regulator.on_overflow(edit self, core: Size, count: Accesses) -> Verdict 
     earlier = (old @accounts)[other]
     account.was_paused == (earlier.was_paused or account.is_paused)
       and if account.is_paused {
-        account.asked_at == max(
-          if earlier.is_paused { earlier.asked_at } else { 0 },
-          if other == core { count } else { 0 },
-        )
+        account.asked_at == if other == core { highest } else { earlier.asked_at }
       }
   }
 
@@ -564,8 +598,6 @@ pub fn Regulator.on_overflow(edit self, core: Size, count: Accesses) -> Verdict 
   }
 
   claim @accounts[core].borrowed >= (old @accounts)[core].borrowed
-
-  spec before = (old @accounts)[core]
 
   // An overflow below the limit changes nothing, and no overflow lowers the core's own limit.
   claim if count < before.limit() { identical(self, old self) }
@@ -580,7 +612,7 @@ pub fn Regulator.on_overflow(edit self, core: Size, count: Accesses) -> Verdict 
 
   // Borrowing never leaves it with more than one loan's worth unused.
   claim if @accounts[core].borrowed > before.borrowed {
-    @accounts[core].limit() <= count + @loan_size
+    @accounts[core].limit() <= highest + @loan_size
   }
 
   // Short loans can't cause a storm of interrupts, since one empties the pool.
@@ -596,20 +628,10 @@ pub fn Regulator.on_overflow(edit self, core: Size, count: Accesses) -> Verdict 
   claim never allocates
   claim terminates
 
-  if @accounts[core].is_paused {
-    @accounts[core].asked_at = max(@accounts[core].asked_at, count)
-    return :pause
-  }
-
-  if count < @accounts[core].limit() { return :run(@accounts[core].limit() - count) }
-
-  // A core that outran its prediction takes back all that's left of its own donation.
-  @accounts[core].pooled = 0
-
-  wanted = count + 1 - @accounts[core].limit()
-  if wanted > 0 {
-    @accounts[core].asked_at = count
-    @borrow_or_pause(core, wanted)
+  if count >= @accounts[core].limit() {
+    @accounts[core].ask(count)
+    wanted = @accounts[core].asked_at + 1 - @accounts[core].limit()
+    if wanted > 0 { @borrow_or_pause(core, wanted) }
   }
 
   // This is why a verdict's number fits in a counter.
@@ -624,9 +646,12 @@ proof fn grant_is_within_total(regulator: Regulator, core: Size) {
 }
 
 // Says that a core has run out of work after `count` accesses in this period. It donates the rest
-// of its own budget, unless it's protected or paused, and paused cores borrow from that at once.
-// The caller then sets each counter to overflow at its account's limit, and resumes each core whose
-// account isn't paused.
+// of its own budget, unless it's protected, and paused cores borrow from that at once. The caller
+// then sets each counter to overflow at its account's limit, and resumes each core whose account
+// isn't paused.
+//
+// If the core is paused itself, it withdraws its request instead. It then borrows nothing in this
+// period, unless it overflows at or past its limit again.
 pub fn Regulator.finish_early(edit self, core: Size, count: Accesses) {
   require core < @accounts.size
 
@@ -640,8 +665,15 @@ pub fn Regulator.finish_early(edit self, core: Size, count: Accesses) {
     other == core or account.limit() >= (old @accounts)[other].limit()
   }
 
-  // It donates exactly the rest of its own budget, and no other core donates.
-  claim if given_up == 0 { identical(self, old self) }
+  // A paused core withdraws its own request, and does nothing else.
+  claim if before.is_paused { @only_changed_request(core, old self) }
+  claim every other, account in @accounts {
+    account.has_withdrawn
+      == if other == core { before.is_paused } else { (old @accounts)[other].has_withdrawn }
+  }
+
+  // Any other donates exactly the rest of its own budget, and no other core donates.
+  claim if given_up == 0 and not before.is_paused { identical(self, old self) }
   claim @accounts[core].limit() == before.limit() - given_up
   claim every other, account in @accounts {
     earlier = (old @accounts)[other]
@@ -652,44 +684,54 @@ pub fn Regulator.finish_early(edit self, core: Size, count: Accesses) {
 
   claim @has_predictions_of(old self) and @bookings == old @bookings and @has_line_of(old self)
 
-  // Only paused cores borrow, and no pause is forgotten.
+  // Only cores that are asking borrow or are resumed, and no pause is forgotten.
   claim every other, account in @accounts {
     earlier = (old @accounts)[other]
     account.was_paused == earlier.was_paused
       and account.asked_at == earlier.asked_at
-      and if earlier.is_paused {
+      and if earlier.is_paused and not account.has_withdrawn {
         @has_answered_again(account, earlier)
       } else {
-        not account.is_paused and account.borrowed == earlier.borrowed
+        account.is_paused == earlier.is_paused and account.borrowed == earlier.borrowed
       }
   }
 
-  // A core is only resumed with more than it had, and only stays paused if the pool is empty.
+  // A core is only resumed with more than it had, and is only left asking if the pool is empty.
   claim every other, account in @accounts {
     earlier = (old @accounts)[other]
-    if earlier.is_paused {
+    if earlier.is_paused and not account.has_withdrawn {
       if account.is_paused { @is_pool_empty() } else { account.limit() > earlier.limit() }
     }
   }
 
   // The loans go in the line's order, and come from the lowest-numbered donor first.
-  claim @passed_no_paused_core(old self) and @drew_in_order(old self)
+  claim @passed_no_asking_core(old self) and @drew_in_order(old self)
   claim every place, other in @line {
-    if @accounts[other].is_paused and given_up > 0 { @lent_up_to(place, old self) }
+    if @accounts[other].is_asking() and given_up > 0 { @lent_up_to(place, old self) }
   }
 
   claim never panics
   claim never allocates
   claim terminates
 
+  // A paused core has already reached its limit, whatever the count says.
+  if @accounts[core].is_paused {
+    @accounts[core].has_withdrawn = true
+    return
+  }
+
   if @accounts[core].give_up_rest(count) == 0 { return }
 
-  // No core is paused before the search for donors has run out.
-  may_have_pauses = @first_donor == @accounts.size
+  // No core is left asking before the search for donors has run out.
+  may_have_requests = @first_donor == @accounts.size
   @first_donor = min(@first_donor, core)
-  if not may_have_pauses { return }
+  if not may_have_requests { return }
 
-  for edit account in @accounts { account.is_waiting = replace(edit account.is_paused, false) }
+  for edit account in @accounts {
+    account.is_waiting = account.is_asking()
+    account.is_paused = account.has_withdrawn
+  }
+
   @serve_waiting_cores()
 }
 
@@ -776,12 +818,17 @@ pub spec fn Regulator.is_pool_empty(self) -> Bool {
   every account in @accounts { account.pooled == 0 }
 }
 
+pub spec fn Regulator.has_no_withdrawals(self) -> Bool {
+  every account in @accounts { not account.has_withdrawn }
+}
+
 // Whether the cores and the line are as they were, apart from pauses and loans out of the pool.
 spec fn Regulator.only_made_loans(self, before: Regulator) -> Bool {
   @has_settings_of(before) and @has_line_of(before) and every core, account in @accounts {
     earlier = before.accounts[core]
     account.predicted == earlier.predicted
       and account.is_waiting == earlier.is_waiting
+      and account.has_withdrawn == earlier.has_withdrawn
       and account.was_paused == (earlier.was_paused or account.is_paused)
       and account.asked_at == earlier.asked_at
       and account.donated == earlier.donated
@@ -790,11 +837,11 @@ spec fn Regulator.only_made_loans(self, before: Regulator) -> Bool {
   }
 }
 
-// Whether a waiting core that had nothing left `before` has been answered, and any other core is
-// running with what it had.
+// Whether a waiting core that had nothing left `before` has been answered, and any other core is as
+// it was.
 spec fn Regulator.has_served(self, account: Account, before: Account) -> Bool {
   if not account.is_waiting or before.limit() > before.asked_at {
-    return account.borrowed == before.borrowed and not account.is_paused
+    return account.borrowed == before.borrowed and account.is_paused == before.is_paused
   }
 
   @has_answered_again(account, before)
@@ -810,11 +857,11 @@ pub spec fn Regulator.has_answered_again(self, account: Account, before: Account
     and ((loan >= @loan_size and loan % @loan_size == 0) or @is_pool_empty())
 }
 
-// Whether no core has borrowed since `before` while one that's ahead of it is left paused.
-pub spec fn Regulator.passed_no_paused_core(self, before: Regulator) -> Bool {
+// Whether no core has borrowed since `before` while one that's ahead of it is left asking.
+pub spec fn Regulator.passed_no_asking_core(self, before: Regulator) -> Bool {
   @accounts.size == before.accounts.size and every later, core in @line {
     every earlier in 0..later {
-      if @accounts[@line[earlier]].is_paused {
+      if @accounts[@line[earlier]].is_asking() {
         @accounts[core].borrowed == before.accounts[core].borrowed
       }
     }
@@ -899,7 +946,11 @@ pub spec fn Regulator.only_changed_request(self, core: Size, before: Regulator) 
       earlier = before.accounts[other]
       identical(
         account,
-        if other == core { Account { ..earlier, asked_at: account.asked_at } } else { earlier },
+        if other == core {
+          Account { ..earlier, asked_at: account.asked_at, has_withdrawn: account.has_withdrawn }
+        } else {
+          earlier
+        },
       )
     }
 }

@@ -586,6 +586,19 @@ test "the next period treats a core that withdrew like any paused core" {
   expect regulator.limits() == [30, 40, 10] and regulator.pauses() == [false, false, false]
 }
 
+test "a core with no budget is passed over even in a period in which it withdrew" {
+  var regulator = regulator_of([60, 0], loan_size: 10)
+  regulator.run_until_paused(1)
+  for expected_line in [[0, 1], [1, 0]] {
+    regulator.finish_early(1, 0)
+    regulator.finish_early(0, 59)
+    expect regulator.pool() == 1 and regulator.pauses() == [false, true]
+
+    regulator.start_period([59, 0])
+    expect regulator.line.map(core => Int(core)) == expected_line
+  }
+}
+
 test "a core that was paused has its whole budget in the next period, even if it was resumed" {
   var regulator = regulator_of([60, 10, 30], loan_size: 10)
   regulator.start_period([0, 10, 30])

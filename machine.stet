@@ -75,11 +75,11 @@ fn Cpu.until_event(self, now: Int, jump: Jump) -> Jump {
 
 // Makes the core's accesses for the jump that ends at `now`.
 fn Cpu.advance(edit self, core: Size, edit regulator: Regulator, jump: Jump, now: Int) {
-  proved require core < regulator.accounts.size
+  proved require core < regulator.accounts.size and regulator.has_no_withdrawals()
   claim if (old self).obeys((old regulator).accounts[core]) { @obeys(regulator.accounts[core]) }
   claim @has_counted_since(old self)
   claim regulator.has_settings_of(old regulator) and regulator.has_predictions_of(old regulator)
-  claim regulator.has_donations_of(old regulator)
+  claim regulator.has_donations_of(old regulator) and regulator.has_no_withdrawals()
   claim regulator.only_affected(core, old regulator)
     and regulator.bookings == old regulator.bookings
 
@@ -140,7 +140,8 @@ pub type Machine {
   // A booking is only made just before its period starts.
   claim every booking in @regulator.bookings { booking is none }
 
-  // No simulated core finishes early, so only predicted leftovers are donated.
+  // No simulated core finishes early, so none withdraws, and only predicted leftovers are donated.
+  claim @regulator.has_no_withdrawals()
   claim every account in @regulator.accounts {
     account.donation() <= account.budget - account.predicted
   }

@@ -16,6 +16,7 @@ pub data PlainCore {
   lent_this_period: Int = 0,
   donation: Int = 0,
   refused_count: Int? = none,  // The highest count of its last pause in this period.
+  has_withdrawn: Bool = false,
   booking: Int? = none,
   tally: Int = 0,
   times_passed_over: Int = 0,
@@ -47,6 +48,7 @@ pub fn PlainRegulator.start_period(edit self, counts: [Int]) {
     core.borrowed_this_period = 0
     core.lent_this_period = 0
     core.donation = 0
+    core.has_withdrawn = false
     used = counts[number]
     core.predicted = if core.refused_count.take() is not none {
       core.budget
@@ -98,6 +100,7 @@ fn PlainRegulator.reorder_line(edit self) {
 
 pub fn PlainRegulator.finish_early(edit self, number: Int, count: Int) {
   edit core = @cores[number]
+  if core.is_paused { core.has_withdrawn = true }
   if core.is_protected or core.is_paused { return }
   while core.tokens - core.borrowed_this_period > count {
     core.tokens -= 1
@@ -108,7 +111,7 @@ pub fn PlainRegulator.finish_early(edit self, number: Int, count: Int) {
   core.donation = max(core.donation, core.lent_this_period + @pool.count(donor => donor == number))
 
   for other in copy @line {
-    if @cores[other].is_paused { @ask_again(other) }
+    if @cores[other].is_paused and not @cores[other].has_withdrawn { @ask_again(other) }
   }
 }
 
@@ -131,6 +134,11 @@ fn PlainRegulator.borrow_token(edit self, number: Int) {
 pub fn PlainRegulator.allows(edit self, number: Int, count: Int) -> Bool {
   if @cores[number].is_paused {
     @cores[number].refused_count = max(@cores[number].refused_count else 0, count)
+  }
+
+  if @cores[number].has_withdrawn and count >= @cores[number].tokens {
+    @cores[number].has_withdrawn = false
+    @ask_again(number)
   }
 
   while not @cores[number].is_paused and count >= @cores[number].tokens {

@@ -93,6 +93,8 @@ pub fn finish_while_paused(
 
   regulator.finish_early(core, count)
   for (other, event) in events {
+    invariant regulator.accounts[core].has_withdrawn
+
     if other == core and event is :overflow(later) and later >= regulator.accounts[core].limit() {
       break
     }
@@ -102,7 +104,8 @@ pub fn finish_while_paused(
 }
 
 // Makes the calls until a paused core with no budget gets a loan, and counts the later periods that
-// had a donation, as they started or from an early finish, and left it paused.
+// had a donation, as they started or from an early finish, and left it paused. A period isn't
+// counted if the core itself finished early before the donation.
 pub fn periods_passed_over(edit regulator: Regulator, core: Size, calls: [Call]) -> Size {
   require core < regulator.accounts.size
   require regulator.accounts[core].is_paused and regulator.accounts[core].budget == 0
@@ -130,6 +133,7 @@ pub fn periods_passed_over(edit regulator: Regulator, core: Size, calls: [Call])
       regulator.accounts[core].borrowed == 0
         and missed + place_of(core, regulator.line) < 2 * cores
         and not regulator.has_donation()
+        and not regulator.accounts[core].has_withdrawn
     }
 
     spec before = regulator
@@ -138,11 +142,13 @@ pub fn periods_passed_over(edit regulator: Regulator, core: Size, calls: [Call])
       :book(other, accesses) => regulator.book(other, accesses)
       :on_overflow(other, count) => {
         _ = regulator.on_overflow(other, count)
+        if regulator.accounts[core].borrowed > had { break }
         proof borrowing_only_helps(core, regulator.line, regulator.accounts, before.accounts)
       }
       :finish_early(other, count) => {
         regulator.finish_early(other, count)
         if regulator.accounts[core].borrowed > had { break }
+        if other == core { awaits_donation = false }
         proof borrowing_only_helps(core, regulator.line, regulator.accounts, before.accounts)
       }
       :start_period(counts) => {

@@ -68,6 +68,20 @@ test "a core with a large tally waits until it's overdue" {
   expect regulator.accounts[1].borrowed == 1
 }
 
+test "periods in which a core withdraws don't count toward its wait" {
+  var regulator = Regulator.new(60, [Reservation { budget: 60 }, Reservation { budget: 0 }], 10)
+  var calls = List<Call>()
+  for _ in 0..10 {
+    calls.extend([:finish_early(1, 0), :finish_early(0, 59), :start_period([59, 0])])
+  }
+
+  calls.push(:finish_early(0, 59))
+
+  expect regulator.on_overflow(1, 0) == :pause
+  expect periods_passed_over(edit regulator, 1, calls) == 0
+  expect regulator.accounts[1].borrowed == 1
+}
+
 test "a core can use what it booked after another has taken all of the pool" {
   var regulator = Regulator.new(100, [Reservation { budget: 60 }, Reservation { budget: 40 }], 10)
   verdict = verdict_after_booking(
