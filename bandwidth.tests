@@ -649,6 +649,32 @@ test "it agrees with a regulator that hands out tokens" (
   extra_loan: Few,
   steps: List<Step>,
 ) {
+  check_steps(cores, extra_loan, steps)
+}
+
+// A generated list of steps is seldom long enough for a tally to fade, or lean enough for a core to
+// become overdue. Here the pool swings between plenty and a trickle.
+test "it agrees over long runs, in which cores with no budget depend on one donor" (seed: Int) {
+  var rng = random.new(seed), steps = List<Step>()
+  plenty = rng.float()
+  for _ in 0..150 {
+    steps.push(:book(0, if rng.chance(plenty) { 0 } else { rng.between(39, 40) }))
+    steps.push(:idle_period)
+    for _ in 0..rng.below(6) {
+      core = rng.between(1, 3)
+      steps.push(match rng.below(8) {
+        0 => :finish(0, 39)
+        1 => :finish(core, 0)
+        2 => :overflow(rng.below(4), rng.between(0, 40))
+        else => :exhaust(core)
+      })
+    }
+  }
+
+  check_steps([(40, false), (0, false), (0, false), (0, false)], rng.between(0, 40), steps)
+}
+
+fn check_steps(cores: [(Few, Bool); 4], extra_loan: Few, steps: [Step]) {
   reservations = cores.map(((budget, is_protected)) => Reservation { budget, is_protected })
   total = reservations.sum(reservation => reservation.budget)
   var regulator = Regulator.new(total, reservations, 1 + extra_loan)
