@@ -34,11 +34,13 @@ fn time_handlers(cores: Size, periods: Size) {
 fn time_shuffled_line(cores: Size, periods: Size) {
   var reservations = List.filled(cores, Reservation { budget: 0 })
   reservations[0] = Reservation { budget: 1 << 40 }
-  var regulator = Regulator.new(1 << 40, reservations, loan_size: 1)
   var rng = random.new(1), elapsed = 0s
   counts = List.filled(cores, Accesses(0))
 
   for _ in 0..periods {
+    // Earlier tallies would keep much of the line in order, so each round has a new regulator.
+    var regulator = Regulator.new(1 << 40, reservations, loan_size: 1)
+    regulator.start_period(counts)
     for core in 1..cores { _ = regulator.on_overflow(core, rng.below(1_000_000)) }
     start = Clock.monotonic()
     regulator.start_period(counts)
