@@ -89,6 +89,11 @@ fn main() {
 - **Overdue cores.** A core with no budget is passed over if it ends a period paused, having borrowed nothing, though that period had a donation. It's overdue once that has happened, since its last loan, as many times as there are cores.
 - **Resuming.** The next period resumes a paused core, unless another's early finish does so first. If its budget is 0, it gets one of the period's first loans, in the new line's order, or else stays paused.
 
+## Choosing budgets and loans
+
+- **A render that reaches its limit sooner, even by a microsecond, may take the whole pool.** The line only orders cores that ask at the same moment. A higher rate, a smaller budget or a leftover fraction of an access can cause that, and smaller loans help. Beside an idle budget of 20,000, renders with budgets of 40,000, 39,999 and 39,999 borrow 0, 100 and 100 million in 10 s if loans are 10,000. With loans of 100, they borrow 67 million each.
+- **Loans from another core can crowd the bus and make playback late,** even if playback is protected or has booked. Protecting that donor stops it.
+
 ## Booking ahead
 
 Call `book` at any time, to say how many accesses a core wants in the next period to start. A later booking replaces it, and it covers only that period.
@@ -146,7 +151,7 @@ fn main() {
 
 A core's *grant* is its budget, less what it has lent, plus what it has borrowed. Its *limit* is its grant, less what it still has in the pool.
 
-The proofs are about what each core is allowed to do. The regulator trusts the counts that it's given, and it's up to the caller to stop a core at its limit. Two things aren't proved, and don't always hold (REVIEWS.md has examples):
+The proofs are about what each core is allowed to do. The regulator trusts the counts that it's given, and it's up to the caller to stop a core at its limit. Two things aren't proved, and don't always hold (see "Choosing budgets and loans"):
 
 - **That playback is on time.** Even if it's protected or has booked, renders that borrow from another core can crowd the bus and make its frames late.
 - **That equal renders borrow about the same.** Only the line's order, and the wait of a core with no budget, are proved.
@@ -169,7 +174,7 @@ These hold after any sequence of calls.
 - A core is paused only when it has used its grant, and the pool is empty for as long as it's asking. It stays paused until it gets more, from a new period, from another core's early finish, or by asking again after it withdrew.
 - Within a period, it's only resumed with a limit above every count that its overflows gave in that pause (proved.stet).
 - An overflow below the limit changes nothing. No overflow lowers the core's own limit, or changes another core's limit or any prediction.
-- A core that overflows takes back what's left of its own donation before it borrows. It borrows whole loans, unless it empties the pool, and those never put its limit more than `loan_size` past its count.
+- A core that overflows takes back what's left of its own donation before it borrows. It borrows whole loans, unless it empties the pool, and those never put its limit more than `loan_size` past its count, or its highest count if it was paused.
 - Within a period, loans come from the lowest-numbered donor first.
 
 **A new period**
@@ -227,7 +232,7 @@ The proofs about the machine and the results cover calls that return. The simula
 
 ## What's only tested
 
-- The prediction's exact formula, which donors lend as a period starts, the exact loans of paused cores when there are bookings or the pool runs out, and the regulator's answers as a whole, are compared with a regulator that hands out single tokens.
+- The exact formulas for predictions and tallies, when a core is overdue, which donors lend as a period starts, the exact loans of paused cores when there are bookings or the pool runs out, and the regulator's answers as a whole, are compared with a regulator that hands out single tokens.
 - The bus's shares, the timing of events, the order in which simulated cores are served, playback's bookings and delays, and the exact numbers in each report, loans included, are compared with a simulation that visits every access, on up to 70 cores. A run of 300 cores is compared with answers worked out by hand.
 - Equal cores that borrow from an idle one, by overflowing together or by booking, end up no further apart than one loan, plus a 1,024th of a loan for each period. That's checked for up to 8 of them, with random pools, budgets and loan sizes. Equal renders or playbacks are also checked on seven simulated machines, with up to 31 renders.
 - Under `booking`, if every core has a budget, no playback starts a booked period with less than it needs while an unprotected one has more than its rate can use.
@@ -236,4 +241,4 @@ The proofs about the machine and the results cover calls that return. The simula
 
 ## Speed
 
-bench/main.stet measured 7 to 11 ns for an overflow and its share of the timer, with 4 cores or 4,096, on a noisy machine. A booking and its share of the timer took about 8 ns. Finishing early took about 10 ns. Once a core has found the pool empty, the next early finish visits every core to serve the paused ones, which took about 25 ns with 4 cores and 10 µs with 4,096. The next loan's search for donors also starts again from the core that finished. The timer sorts the line, in n log n steps at worst. With every core changing places, it took about 70 ns a core for 256 cores, 100 ns for 4,096 and 170 ns for 65,536. The simulator jumps from event to event, and visits every core at each. It ran an hour of 4 cores in about 1.7 s, and a minute of 64 cores in about 4.5 s. It simulates every overflow, so tiny loans are slow: a second of 4 cores with a `loan_size` of 1 took about 0.7 s.
+bench/main.stet measured 7 to 11 ns for an overflow and its share of the timer, with 4 cores or 4,096, on a noisy machine. A booking and its share of the timer took about 9 ns, and an early finish and its share about 13 ns. Once a core has found the pool empty, the next early finish visits every core to serve the paused ones, which took about 30 ns with 4 cores and 13 µs with 4,096. The next loan's search for donors also starts again from the core that finished. The timer sorts the line, in n log n steps at worst. With every core changing places, it took about 65 ns a core for 256 cores, 100 ns for 4,096 and 140 ns for 65,536. The simulator jumps from event to event, and visits every core at each. It ran an hour of 4 cores in about 1.7 s, and a minute of 64 cores in about 4.5 s. It simulates every overflow, so tiny loans are slow: a second of 4 cores with a `loan_size` of 1 took about 0.7 s.
