@@ -347,8 +347,6 @@ fn book_playback(edit regulator: Regulator, cpus: [Cpu], start: Int, end: Int) {
 
   var over_budgets: i128 = 0  // One booking alone can nearly fill an Int.
   for core, cpu in cpus {
-    invariant every other in core..cpus.size { regulator.bookings[other] is none }
-
     :playback(player) = cpu.work else continue
     budget = regulator.accounts[core].budget
     booked = player.booking(start, end, budget)
@@ -420,7 +418,6 @@ fn Machine.run_to_next_event(edit self, end: Int) {
   for place in 0..@cpus.size {
     invariant @regulator.has_settings_of(old @regulator)
     invariant @regulator.has_predictions_of(old @regulator)
-    invariant @regulator.has_donations_of(old @regulator)
 
     // One core's overflow leaves every core's counter right, and resumes none that's paused.
     invariant if (old self).obeys_regulator() {

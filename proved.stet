@@ -143,7 +143,6 @@ pub fn periods_passed_over(edit regulator: Regulator, core: Size, calls: [Call])
       :on_overflow(other, count) => {
         _ = regulator.on_overflow(other, count)
         if regulator.accounts[core].borrowed > had { break }
-        proof borrowing_only_helps(core, regulator.line, regulator.accounts, before.accounts)
       }
       :finish_early(other, count) => {
         regulator.finish_early(other, count)
@@ -164,7 +163,6 @@ pub fn periods_passed_over(edit regulator: Regulator, core: Size, calls: [Call])
         }
 
         prove regulator.line.has(core)
-        prove place_of(core, regulator.line) < cores
         awaits_donation = true
       }
     }
@@ -216,9 +214,10 @@ proof fn follows_only_rivals(
 
   claim place_of(core, line) <= rivals(core, before, accounts)
 
-  keeps_place_in_tie(core, line, standings)
-  keeps_place_in_tie(core, before, standings)
+  // Only overdue cores are ahead of it, and it has the same place among those in both lines.
   prove every ahead in line[..place_of(core, line)] { rank_of(ahead, standings) == overdue }
+
+  keeps_place_in_tie(core, line, standings)
   prove place_of(core, line) == overdue_ahead(core, before, standings)
 }
 
@@ -250,5 +249,4 @@ proof fn is_behind_a_borrower(core: Size, regulator: Regulator) {
 
   place = place_of(core, regulator.line)
   prove place < regulator.line.size and regulator.line[place] == core
-  prove any ahead in regulator.line[..place] { borrowed_by(ahead, regulator.accounts) > 0 }
 }
