@@ -1,8 +1,5 @@
 # Notes
 
-## Open questions
-- Should slow playback also make room for the loan of a paused core with no budget? That loan goes ahead of the bookings (rule 7), so it can take what was freed for another playback. Take playbacks with budgets of 90,000 and 30,000, rates of 50 and 200, and frames of 1,500,000 and 3,000,000, with the demo's bus, period, frame rate and loans. Adding a render with no budget makes 45 of the second's 240 frames late under `booking` (240 under `sharing`). For now, room is made only for what's booked.
-
 ## Rules that must always hold
 1. A protected core never has its budget lent away.
 2. A core borrows only what others have donated.

@@ -93,6 +93,7 @@ fn main() {
 
 - **A render that reaches its limit sooner, even by a microsecond, may take the whole pool.** The line only orders cores that ask at the same moment. A higher rate, a smaller budget or a leftover fraction of an access can cause that, and smaller loans help. Beside an idle budget of 20,000, renders with budgets of 40,000, 39,999 and 39,999 borrow 0, 100 and 100 million in 10 s if loans are 10,000. With loans of 100, they borrow 67 million each.
 - **Loans from another core can crowd the bus and make playback late,** even if playback is protected or has booked. Protecting that donor stops it.
+- **A paused render with no budget borrows ahead of the bookings, which can make frames late.** Slow playback makes room only for what's booked, and not for that loan. A budget of even 1 takes away the render's place ahead of the bookings.
 
 ## Booking ahead
 
