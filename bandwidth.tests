@@ -1,11 +1,8 @@
 import random
 import sim
 import tasks
+import ./helpers { regulator_of }
 import ./plain_regulator { PlainRegulator }
-
-fn regulator_of(budgets: [Accesses], loan_size: LoanSize = 20) -> Regulator {
-  Regulator.new(budgets.sum(), budgets.map(budget => Reservation { budget }), loan_size)
-}
 
 test "budgets have to add up to the total" {
   reservations = [Reservation { budget: 60 }, Reservation { budget: 40 }]
@@ -69,8 +66,7 @@ test "a donor takes back what hasn't been lent, and has everything in the next p
 }
 
 test "a protected core lends nothing however long it's idle" {
-  reservations = [Reservation { budget: 60, is_protected: true }, Reservation { budget: 40 }]
-  var regulator = Regulator.new(100, reservations, 20)
+  var regulator = regulator_of([60, 40], protected: [0])
   for _ in 0..100 {
     regulator.start_period([0, 40])
     expect regulator.on_overflow(1, 40) == :pause
@@ -93,8 +89,7 @@ test "a paused core with no budget stays paused until it gets a loan" {
 }
 
 test "a protected core may borrow" {
-  reservations = [Reservation { budget: 60, is_protected: true }, Reservation { budget: 40 }]
-  var regulator = Regulator.new(100, reservations, 20)
+  var regulator = regulator_of([60, 40], protected: [0])
   regulator.start_period([60, 0])
   expect regulator.on_overflow(0, 60) == :run(20)
 }
@@ -136,8 +131,7 @@ test "a donor past its limit takes back its own donation, and then borrows a who
 }
 
 test "a count far past the limit is covered at once, however small the loans" {
-  reservations = [Reservation { budget: 0 }, Reservation { budget: 1 << 47 }]
-  var regulator = Regulator.new(1 << 47, reservations, loan_size: 1)
+  var regulator = regulator_of([0, 1 << 47], loan_size: 1)
   regulator.start_period([0, 0])
   expect regulator.on_overflow(0, 1 << 45) == :run(1)
   expect regulator.on_overflow(0, 1 << 47) == :pause
@@ -146,8 +140,7 @@ test "a count far past the limit is covered at once, however small the loans" {
 
 test "the largest total can be lent to a core with no budget" {
   most = (1 << 48) - 1
-  var regulator =
-    Regulator.new(most, [Reservation { budget: 0 }, Reservation { budget: most }], most)
+  var regulator = regulator_of([0, most], loan_size: most)
   for _ in 0..48 { regulator.start_period([0, 0]) }
   expect regulator.on_overflow(0, 0) == :run(most)
   expect regulator.on_overflow(0, most) == :pause
@@ -313,8 +306,7 @@ test "booking 0 donates the whole budget, and the core can still take back what'
 }
 
 test "a protected core and one that was paused keep their budgets, whatever they book" {
-  reservations = [Reservation { budget: 60, is_protected: true }, Reservation { budget: 40 }]
-  var regulator = Regulator.new(100, reservations, loan_size: 10)
+  var regulator = regulator_of([60, 40], loan_size: 10, protected: [0])
   expect regulator.on_overflow(1, 40) == :pause
   regulator.book(0, 5)
   regulator.book(1, 5)
@@ -474,8 +466,7 @@ test "a core can give up the budget that it was promised after a pause" {
 }
 
 test "a protected core that finishes early gives up nothing" {
-  reservations = [Reservation { budget: 60, is_protected: true }, Reservation { budget: 40 }]
-  var regulator = Regulator.new(100, reservations, loan_size: 10)
+  var regulator = regulator_of([60, 40], loan_size: 10, protected: [0])
   regulator.finish_early(0, 25)
   expect regulator.limits() == [60, 40] and regulator.accounts[0].donation() == 0
   expect regulator.on_overflow(1, 40) == :pause
@@ -567,8 +558,7 @@ test "a core that asks again is served for the highest count of its whole pause"
 }
 
 test "a protected core can withdraw its request too" {
-  reservations = [Reservation { budget: 60 }, Reservation { budget: 40, is_protected: true }]
-  var regulator = Regulator.new(100, reservations, loan_size: 10)
+  var regulator = regulator_of([60, 40], loan_size: 10, protected: [1])
   regulator.run_until_paused(1)
   regulator.finish_early(1, 40)
   regulator.finish_early(0, 25)

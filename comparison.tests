@@ -1,14 +1,5 @@
+import ./helpers { scenario_of }
 import ./simulation { Core, Playback }
-
-fn scenario_of(cores: [Core], loan_size: Int = 100) -> Scenario {
-  Scenario {
-    bus_capacity: 10,
-    period: 10us,
-    total: cores.sum(core => core.budget),
-    loan_size,
-    cores,
-  }
-}
 
 test "the gain counts the renders and not playback" {
   frames = Playback { rate: 1, frame_interval: 1ms, frame_sizes: [1] }

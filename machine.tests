@@ -1,16 +1,9 @@
 import random
+import ./helpers { scenario_of, short_budget }
 import ./simulation { Core, Playback }
 
 test "playback starts each period with what it booked" {
-  frames = Playback { rate: 5, frame_interval: 25us, frame_sizes: [45] }
-  cores: List<Core> = [
-    Core { task: :playback(frames), budget: 30 },
-    Core { task: :idle, budget: 40 },
-    Core { task: :render(10), budget: 10 },
-  ]
-  scenario = Scenario { bus_capacity: 100, period: 10us, total: 80, loan_size: 100, cores }
-
-  var machine = Machine.new(scenario, :booking)
+  var machine = Machine.new(short_budget(), :booking)
   for (start, booked) in [(10, 30), (20, 45), (30, 30), (40, 0), (50, 45)] {
     machine.run_period(end: start, book_until: start + 10)
     :playback(player) = machine.cpus[0].work else panic("core 0 plays back")
@@ -34,15 +27,7 @@ test "no playback starts a period short while another holds more than it can use
     cores.push(Core { task, budget: rng.between(1, 100), is_protected: rng.chance(0.2) })
   }
 
-  total = cores.sum(core => core.budget)
-  scenario = Scenario {
-    bus_capacity: 30,
-    period: 10us,
-    total,
-    loan_size: rng.between(1, 20),
-    cores,
-  }
-
+  scenario = scenario_of(cores, bus_capacity: 30, period: 10us, loan_size: rng.between(1, 20))
   var machine = Machine.new(scenario, :booking)
   for start in 10..200 by 10 {
     machine.run_period(end: start, book_until: start + 10)

@@ -1,8 +1,7 @@
-import ./bandwidth { Reservation }
+import ./helpers { regulator_of }
 
 test "when the pool holds one loan, each paused core waits a period for each that's ahead of it" {
-  reservations = [Reservation { budget: 20 }] + List.filled(5, Reservation { budget: 0 })
-  var regulator = Regulator.new(20, reservations, loan_size: 20)
+  var regulator = regulator_of([20, 0, 0, 0, 0, 0], loan_size: 20)
 
   // The donor is idle in every other period, so only half of them have a donation.
   var calls = List<Call>()
@@ -18,8 +17,7 @@ test "when the pool holds one loan, each paused core waits a period for each tha
 }
 
 test "a core that books the whole pool in every period can't keep the paused cores waiting" {
-  budgets: List<Accesses> = [20, 1, 0, 0, 0]
-  var regulator = Regulator.new(21, budgets.map(budget => Reservation { budget }), loan_size: 5)
+  var regulator = regulator_of([20, 1, 0, 0, 0], loan_size: 5)
 
   var calls = List<Call>()
   for _ in 0..10 {
@@ -34,8 +32,7 @@ test "a core that books the whole pool in every period can't keep the paused cor
 }
 
 test "paused cores take turns when the only donations come from finishing early" {
-  budgets: List<Accesses> = [20, 1, 0, 0, 0]
-  var regulator = Regulator.new(21, budgets.map(budget => Reservation { budget }), loan_size: 5)
+  var regulator = regulator_of([20, 1, 0, 0, 0], loan_size: 5)
 
   // A loan of 5 can't resume a core that has slipped to 21, but it's still that core's turn.
   (count, stays_paused) = each((1, false), (21, true))
@@ -54,8 +51,7 @@ test "paused cores take turns when the only donations come from finishing early"
 }
 
 test "a core with a large tally waits until it's overdue" {
-  budgets: List<Accesses> = [100, 0, 0]
-  var regulator = Regulator.new(100, budgets.map(budget => Reservation { budget }), loan_size: 100)
+  var regulator = regulator_of([100, 0, 0], loan_size: 100)
   regulator.start_period([0, 0, 0])
 
   var calls = List<Call>()
@@ -69,7 +65,7 @@ test "a core with a large tally waits until it's overdue" {
 }
 
 test "periods in which a core withdraws don't count toward its wait" {
-  var regulator = Regulator.new(60, [Reservation { budget: 60 }, Reservation { budget: 0 }], 10)
+  var regulator = regulator_of([60, 0], loan_size: 10)
   var calls = List<Call>()
   for _ in 0..10 {
     calls.extend([:finish_early(1, 0), :finish_early(0, 59), :start_period([59, 0])])
@@ -83,7 +79,7 @@ test "periods in which a core withdraws don't count toward its wait" {
 }
 
 test "a core can use what it booked after another has taken all of the pool" {
-  var regulator = Regulator.new(100, [Reservation { budget: 60 }, Reservation { budget: 40 }], 10)
+  var regulator = regulator_of([60, 40], loan_size: 10)
   verdict = verdict_after_booking(
     edit regulator,
     0,
@@ -96,7 +92,7 @@ test "a core can use what it booked after another has taken all of the pool" {
 }
 
 test "a core that goes on counting while it's paused is resumed past all of that" {
-  var regulator = Regulator.new(100, [Reservation { budget: 60 }, Reservation { budget: 40 }], 10)
+  var regulator = regulator_of([60, 40], loan_size: 10)
   events: List<(Size, Event)> = [
     (1, :overflow(71)),
     (0, :finish(45)),
@@ -108,7 +104,7 @@ test "a core that goes on counting while it's paused is resumed past all of that
 }
 
 test "a core that finished while it was paused leaves all of the pool to the others" {
-  var regulator = Regulator.new(100, [Reservation { budget: 60 }, Reservation { budget: 40 }], 10)
+  var regulator = regulator_of([60, 40], loan_size: 10)
   expect regulator.on_overflow(1, 40) == :pause
   finish_while_paused(edit regulator, 1, 40, [
     (1, :overflow(39)),

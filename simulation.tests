@@ -1,4 +1,5 @@
 import random
+import ./helpers { scenario_of, short_budget }
 import ./plain_simulation { plain_run }
 
 // Alone, each frame takes 400 of its 1,000 microseconds. The render would fill the bus by itself.
@@ -9,7 +10,7 @@ fn studio(is_protected: Bool) -> Scenario {
     Core { task: :render(36), budget: 20 },
   ]
 
-  Scenario { bus_capacity: 10, period: 10us, total: 60, loan_size: 10, cores }
+  scenario_of(cores, bus_capacity: 10, period: 10us, loan_size: 10)
 }
 
 test "an unregulated render makes every frame late" {
@@ -47,7 +48,7 @@ test "a render that's granted nothing stays paused, and out of playback's way" {
     Core { task: :playback(frames), budget: 40, is_protected: true },
     Core { task: :render(36), budget: 0 },
   ]
-  scenario = Scenario { bus_capacity: 10, period: 10us, total: 40, loan_size: 10, cores }
+  scenario = scenario_of(cores, bus_capacity: 10, period: 10us, loan_size: 10)
 
   // The render's counter overflows in the first microsecond.
   reports = run(scenario, each(:fixed, :sharing), 8ms)
@@ -57,7 +58,7 @@ test "a render that's granted nothing stays paused, and out of playback's way" {
 
 test "a run can end partway through a period" {
   cores: List<Core> = [Core { task: :render(10), budget: 25 }, Core { task: :idle, budget: 40 }]
-  scenario = Scenario { bus_capacity: 10, period: 10us, total: 65, loan_size: 100, cores }
+  scenario = scenario_of(cores, bus_capacity: 10, period: 10us, loan_size: 100)
 
   // The render makes 25 accesses, then 25 and a loan of 20, and then 25 and 5 of a loan of 30.
   expect run(scenario, :sharing, 23us) == [
@@ -74,7 +75,7 @@ test "budgets that miss the total are refused under every policy" {
 test "renders that overflow in the same microsecond are served in the line's order" {
   render = Core { task: :render(10), budget: 10 }
   cores: List<Core> = [Core { task: :idle, budget: 16 }, render, render]
-  scenario = Scenario { bus_capacity: 100, period: 10us, total: 36, loan_size: 100, cores }
+  scenario = scenario_of(cores, bus_capacity: 100, period: 10us, loan_size: 100)
 
   reports = run(scenario, :sharing, 50us)
   expect reports[1] is CoreReport { accesses: 72, borrowed: 22, .. }
@@ -91,13 +92,8 @@ fn renders(count: Size, budget: Accesses) -> List<Core> {
   List.filled(count, Core { task: :render(300), budget })
 }
 
-fn share_for_a_second(cores: [Core], loan_size: LoanSize) -> List<CoreReport> {
-  total = cores.sum(core => core.budget)
-  run(Scenario { bus_capacity: 400, period: 1ms, total, loan_size, cores }, :sharing, 1s)
-}
-
 test "31 renders with no budget borrow about the same, and no frame is late" {
-  reports = share_for_a_second([workstation_playback()] + renders(31, budget: 0), loan_size: 10_000)
+  reports = run(workstation([workstation_playback()] + renders(31, budget: 0)), :sharing, 1s)
   borrowed = reports[1..].map(report => report.borrowed)
   expect borrowed.min() == 2_816_088 and borrowed.max() == 2_825_152
   expect borrowed.sum() == 87_450_023
@@ -106,7 +102,7 @@ test "31 renders with no budget borrow about the same, and no frame is late" {
 
 test "renders take turns at loans as large as the pool" {
   cores = [workstation_playback()] + renders(3, budget: 40_000)
-  reports = share_for_a_second(cores, loan_size: 150_000)
+  reports = run(workstation(cores, loan_size: 150_000), :sharing, 1s)
   expect reports[1..].map(report => report.borrowed) == [26_908_122, 26_854_107, 26_938_678]
 }
 
@@ -116,26 +112,14 @@ test "a faster render asks sooner, and can borrow more from the back of the line
     Core { task: :render(5), budget: 10 },
     Core { task: :render(10), budget: 10 },
   ]
-  scenario = Scenario { bus_capacity: 100, period: 10us, total: 36, loan_size: 100, cores }
+  scenario = scenario_of(cores, bus_capacity: 100, period: 10us, loan_size: 100)
   expect run(scenario, :sharing, 50us).map(report => report.borrowed) == [0, 0, 8 + 12 + 14 + 15]
 }
 
 test "a small donation doesn't make the front of the line the worst place" {
   donors: List<Core> = [Core { task: :idle, budget: 3000 }, Core { task: :idle, budget: 20_000 }]
-  reports = share_for_a_second(donors + renders(3, budget: 40_000), loan_size: 10_000)
+  reports = run(workstation(donors + renders(3, budget: 40_000)), :sharing, 1s)
   expect reports[2..].map(report => report.borrowed) == [7_647_157, 7_653_830, 7_653_025]
-}
-
-// A frame of 45 arrives every 25 microseconds, and playback's budget is only 30 for every 10.
-fn short_budget() -> Scenario {
-  frames = Playback { rate: 5, frame_interval: 25us, frame_sizes: [45] }
-  cores: List<Core> = [
-    Core { task: :playback(frames), budget: 30 },
-    Core { task: :idle, budget: 40 },
-    Core { task: :render(10), budget: 10 },
-  ]
-
-  Scenario { bus_capacity: 100, period: 10us, total: 80, loan_size: 100, cores }
 }
 
 test "playback borrows for the frames that it books, and lends its budget between them" {
@@ -150,9 +134,9 @@ test "a period that the run's end cuts short is booked as a whole one" {
   expect run(short_budget(), :booking, 21us)[0] is CoreReport { borrowed: 15, lent: 0, .. }
 }
 
-fn workstation(cores: [Core]) -> Scenario {
-  total = cores.sum(core => core.budget)
-  Scenario { bus_capacity: 400, period: 1ms, total, loan_size: 10_000, cores }
+// The demo's machine, with other cores.
+fn workstation(cores: [Core], loan_size: LoanSize = 10_000) -> Scenario {
+  scenario_of(cores, bus_capacity: 400, period: 1ms, loan_size: loan_size)
 }
 
 test "booking has the delays of fixed budgets, and still speeds up the renders" {
@@ -190,7 +174,7 @@ test "equal renders borrow evenly from a pool that's just over one loan" {
 
 test "equal renders borrow evenly between the frames that playback books" {
   cores = [workstation_playback()] + renders(3, budget: 40_000)
-  reports = run(Scenario { ..workstation(cores), loan_size: 140_000 }, :booking, 10s)
+  reports = run(workstation(cores, loan_size: 140_000), :booking, 10s)
   expect reports[1..].map(report => report.borrowed) == [252_750_000, 252_760_000, 252_740_000]
   expect reports[0].frames?.late == 0
 }
@@ -250,8 +234,7 @@ test "jumping between events matches simulating every access" (
   end: u8,
 ) {
   cores = samples.map(sample => sample.core())
-  total = cores.sum(core => core.budget)
-  check_run(Scenario { bus_capacity, period: period * 1us, total, loan_size, cores }, end)
+  check_run(scenario_of(cores, bus_capacity, period * 1us, loan_size), end)
 }
 
 // Each core's share of the bus is about its budget, so some cores lend while others run out. In a
@@ -269,14 +252,7 @@ fn random_scenario(core_count: Size, seed: Int) -> Scenario {
     cores.push(SampleCore { task, budget: u8(rng.below(60)), is_protected: rng.chance(0.3) }.core())
   }
 
-  total = cores.sum(core => core.budget)
-  Scenario {
-    bus_capacity: 3 * core_count,
-    period: 10us,
-    total,
-    loan_size: rng.between(1, 12),
-    cores,
-  }
+  scenario_of(cores, bus_capacity: 3 * core_count, period: 10us, loan_size: rng.between(1, 12))
 }
 
 test "machines of other widths match simulating every access" {
@@ -312,7 +288,7 @@ test "every core of a wide machine is protected, lends or is paused as it should
     Core { task: :render(10), budget: 25 },
   ]
   cores = List.filled_by(300, core => group[core % 3])
-  scenario = Scenario { bus_capacity: 1000, period: 10us, total: 10_500, loan_size: 20, cores }
+  scenario = scenario_of(cores, bus_capacity: 1000, period: 10us, loan_size: 20)
 
   // Each render is paused after 3 microseconds, and then, with a loan of 20, after 5.
   expected: List<CoreReport> = [
@@ -360,7 +336,7 @@ test "a period and a frame interval can be as long as any Duration" {
 
 test "a pause that outlasts the longest jump is counted in full" {
   cores: List<Core> = [Core { task: :render(10), budget: 25 }]
-  scenario = Scenario { bus_capacity: 10, period: 1m, total: 25, loan_size: 1, cores }
+  scenario = scenario_of(cores, bus_capacity: 10, period: 1m, loan_size: 1)
   expect run(scenario, each(:fixed, :sharing), 2m)
     == [CoreReport { accesses: 50, overflows: 2, paused: 2m - 6us }]
 }
@@ -370,7 +346,7 @@ test "a core whose share rounds down to nothing just waits" {
     Core { task: :render(1), budget: 5 },
     Core { task: :render(1 << 20), budget: 5 },
   ]
-  scenario = Scenario { bus_capacity: 1, period: 20us, total: 10, loan_size: 1, cores }
+  scenario = scenario_of(cores, bus_capacity: 1, period: 20us, loan_size: 1)
   policy = each(Policy.all)
   expect run(scenario, policy, 50us) == plain_run(scenario, policy, 50)
 }
@@ -378,7 +354,7 @@ test "a core whose share rounds down to nothing just waits" {
 test "loans far larger than the bus can use are totaled exactly" {
   most = (1 << 48) - 1
   cores: List<Core> = [Core { task: :render(1), budget: 0 }, Core { task: :idle, budget: most }]
-  scenario = Scenario { bus_capacity: 1, period: 1us, total: most, loan_size: most, cores }
+  scenario = scenario_of(cores, bus_capacity: 1, period: 1us, loan_size: most)
 
   // The idle core keeps half as much in each period, and the rest is lent in one loan.
   var expected: i128 = 0, kept = most
