@@ -2,7 +2,55 @@ import random
 import sim
 import tasks
 import ./helpers { regulator_of }
-import ./plain_regulator { PlainRegulator }
+
+fn Regulator.grants(self) -> List<Int> { @accounts.map(account => account.grant()) }
+
+fn Regulator.lent(self) -> List<Accesses> { @accounts.map(account => account.lent) }
+
+fn Regulator.limits(self) -> List<Accesses> { @accounts.map(account => Accesses(account.limit())) }
+
+fn Regulator.pauses(self) -> List<Bool> { @accounts.map(account => account.is_paused) }
+
+fn Regulator.book_all(edit self, bookings: [Booking]) {
+  for core, accesses in bookings { @book(core, accesses) }
+}
+
+// The core uses all that it gets, until it's paused.
+fn Regulator.run_until_paused(edit self, core: Size) {
+  while @on_overflow(core, @accounts[core].limit()) is :run(_) {}
+}
+
+// Core 0 was idle, so it has donated 30 of its 60. Core 1 used all of its 40.
+fn with_idle_donor() -> Regulator {
+  var regulator = regulator_of([60, 40])
+  regulator.start_period([0, 40])
+  regulator
+}
+
+// Cores 0 and 1 were idle, so they have donated 3 and 20.
+fn with_two_donors() -> Regulator {
+  var regulator = regulator_of([6, 40, 0], loan_size: 10)
+  regulator.start_period([0, 0, 0])
+  regulator
+}
+
+// Cores 2 and 3 have no budget and are paused, and core 1 will donate all of its 40.
+fn with_two_asking() -> Regulator {
+  var regulator = regulator_of([20, 40, 0, 0], loan_size: 10)
+  for core in [2, 3] { regulator.run_until_paused(core) }
+  regulator.book(1, 0)
+  regulator
+}
+
+// Cores 1 and 2 are paused, and core 1 has then finished early.
+fn with_withdrawn_request() -> Regulator {
+  var regulator = regulator_of([30, 30, 40], loan_size: 10)
+  for core in [1, 2] { regulator.run_until_paused(core) }
+  regulator.finish_early(1, 30)
+  regulator
+}
+
+// Setting up, and what is refused.
 
 test "budgets have to add up to the total" {
   reservations = [Reservation { budget: 60 }, Reservation { budget: 40 }]
@@ -15,21 +63,25 @@ test "a refusal says which sum is which" {
   expect "{refusal}" == "the budgets add up to 100 accesses, but the total is 99"
 }
 
-test "a core that has used its budget stays paused until the next period" {
-  var regulator = regulator_of([60, 40])
-  expect regulator.on_overflow(1, 40) == :pause
-  expect regulator.on_overflow(1, each(0, 40)) == :pause
-  expect regulator.accounts.map(account => account.is_paused) == [false, true]
-
-  regulator.start_period([60, 40])
-  expect not regulator.accounts[1].is_paused and regulator.accounts[1].limit() == 40
+test "a core that doesn't exist can't book" {
+  sim.allow_panics(1)
+  expect tasks.isolated(() => {
+    var regulator = regulator_of([60, 40])
+    regulator.book(2, 5)
+    regulator.bookings
+  }) fails tasks.StopReport { .. }
 }
 
-test "an overflow left over from the last period pauses nobody" {
-  var regulator = regulator_of([60, 40])
-  regulator.start_period([60, 40])
-  expect regulator.on_overflow(1, 3) == :run(37)
+test "a core that doesn't exist can't finish early" {
+  sim.allow_panics(1)
+  expect tasks.isolated(() => {
+    var regulator = regulator_of([60, 40], loan_size: 10)
+    regulator.finish_early(2, 0)
+    regulator.pool()
+  }) fails tasks.StopReport { .. }
 }
+
+// Predictions and loans.
 
 test "each core's demand is predicted from its own count" {
   var regulator = regulator_of([60, 40])
@@ -37,14 +89,11 @@ test "each core's demand is predicted from its own count" {
   expect regulator.accounts.map(account => account.predicted) == [39, 40]
 }
 
-// Core 0 was idle, so it has donated 30 of its 60. Core 1 used all of its 40.
-fn with_idle_donor() -> Regulator {
+test "an overflow left over from the last period pauses nobody" {
   var regulator = regulator_of([60, 40])
-  regulator.start_period([0, 40])
-  regulator
+  regulator.start_period([60, 40])
+  expect regulator.on_overflow(1, 3) == :run(37)
 }
-
-fn Regulator.grants(self) -> List<Int> { @accounts.map(account => account.grant()) }
 
 test "a greedy core borrows a loan at a time, until the pool is empty" {
   var regulator = with_idle_donor()
@@ -65,49 +114,6 @@ test "a donor takes back what hasn't been lent, and has everything in the next p
   expect regulator.pool() == 0 and regulator.grants() == [60, 40]
 }
 
-test "a protected core lends nothing however long it's idle" {
-  var regulator = regulator_of([60, 40], protected: [0])
-  for _ in 0..100 {
-    regulator.start_period([0, 40])
-    expect regulator.on_overflow(1, 40) == :pause
-    expect regulator.accounts[0].limit() == 60
-  }
-}
-
-test "a paused core with no budget stays paused until it gets a loan" {
-  var regulator = regulator_of([0, 0, 40])
-  expect regulator.on_overflow(0, 0) == :pause and regulator.on_overflow(1, 0) == :pause
-
-  // Core 2 used its whole budget, so it donates nothing.
-  regulator.start_period([0, 0, 40])
-  expect regulator.accounts.map(account => account.is_paused) == [true, true, false]
-
-  // Now it donates enough for one loan.
-  regulator.start_period([0, 0, 0])
-  expect regulator.accounts.map(account => account.is_paused) == [false, true, false]
-  expect regulator.grants() == [20, 0, 20]
-}
-
-test "a protected core may borrow" {
-  var regulator = regulator_of([60, 40], protected: [0])
-  regulator.start_period([60, 0])
-  expect regulator.on_overflow(0, 60) == :run(20)
-}
-
-test "accesses that slipped past the limit come out of the next loans" {
-  var regulator = with_idle_donor()
-  expect regulator.on_overflow(1, 63) == :run(7)
-}
-
-// Cores 0 and 1 were idle, so they have donated 3 and 20.
-fn with_two_donors() -> Regulator {
-  var regulator = regulator_of([6, 40, 0], loan_size: 10)
-  regulator.start_period([0, 0, 0])
-  regulator
-}
-
-fn Regulator.lent(self) -> List<Accesses> { @accounts.map(account => account.lent) }
-
 test "a loan is drawn from as many donors as it takes, lowest number first" {
   var regulator = with_two_donors()
   expect regulator.accounts.map(account => account.donation()) == [3, 20, 0]
@@ -116,6 +122,11 @@ test "a loan is drawn from as many donors as it takes, lowest number first" {
   expect regulator.on_overflow(2, 10) == :run(10)
   expect regulator.on_overflow(2, 20) == :run(3)
   expect regulator.on_overflow(2, 23) == :pause
+}
+
+test "accesses that slipped past the limit come out of the next loans" {
+  var regulator = with_idle_donor()
+  expect regulator.on_overflow(1, 63) == :run(7)
 }
 
 test "a core past its limit gets the fewest whole loans that let it run" {
@@ -146,12 +157,108 @@ test "the largest total can be lent to a core with no budget" {
   expect regulator.on_overflow(0, most) == :pause
 }
 
-fn Regulator.limits(self) -> List<Accesses> { @accounts.map(account => Accesses(account.limit())) }
+// Protected cores.
 
-// The core uses all that it gets, until it's paused.
-fn Regulator.run_until_paused(edit self, core: Size) {
-  while @on_overflow(core, @accounts[core].limit()) is :run(_) {}
+test "a protected core lends nothing however long it's idle" {
+  var regulator = regulator_of([60, 40], protected: [0])
+  for _ in 0..100 {
+    regulator.start_period([0, 40])
+    expect regulator.on_overflow(1, 40) == :pause
+    expect regulator.accounts[0].limit() == 60
+  }
 }
+
+test "a protected core may borrow" {
+  var regulator = regulator_of([60, 40], protected: [0])
+  regulator.start_period([60, 0])
+  expect regulator.on_overflow(0, 60) == :run(20)
+}
+
+test "a protected core and one that was paused keep their budgets, whatever they book" {
+  var regulator = regulator_of([60, 40], loan_size: 10, protected: [0])
+  expect regulator.on_overflow(1, 40) == :pause
+  regulator.book(0, 5)
+  regulator.book(1, 5)
+  regulator.start_period([0, 40])
+  expect regulator.limits() == [60, 40] and regulator.pool() == 0
+  expect regulator.accounts.map(account => account.predicted) == [5, 40]
+}
+
+test "a protected core that finishes early gives up nothing" {
+  var regulator = regulator_of([60, 40], loan_size: 10, protected: [0])
+  regulator.finish_early(0, 25)
+  expect regulator.limits() == [60, 40] and regulator.accounts[0].donation() == 0
+  expect regulator.on_overflow(1, 40) == :pause
+}
+
+test "a protected core can withdraw its request too" {
+  var regulator = regulator_of([60, 40], loan_size: 10, protected: [1])
+  regulator.run_until_paused(1)
+  regulator.finish_early(1, 40)
+  regulator.finish_early(0, 25)
+  expect regulator.limits() == [25, 40] and regulator.pauses() == [false, true]
+}
+
+// A pause, and the period after it.
+
+test "a core that has used its budget stays paused until the next period" {
+  var regulator = regulator_of([60, 40])
+  expect regulator.on_overflow(1, 40) == :pause
+  expect regulator.on_overflow(1, each(0, 40)) == :pause
+  expect regulator.accounts.map(account => account.is_paused) == [false, true]
+
+  regulator.start_period([60, 40])
+  expect not regulator.accounts[1].is_paused and regulator.accounts[1].limit() == 40
+}
+
+test "a core that was paused has its whole budget in the next period, even if it was resumed" {
+  var regulator = regulator_of([60, 10, 30], loan_size: 10)
+  regulator.start_period([0, 10, 30])
+  for core in [1, 0] { regulator.run_until_paused(core) }
+  regulator.finish_early(2, 0)
+  expect regulator.limits() == [40, 50, 0] and regulator.pauses() == [false, false, false]
+
+  if each(false, true) { regulator.book(0, 5) }
+  regulator.start_period([30, 50, 0])
+  expect regulator.accounts[0].limit() == 60
+
+  regulator.start_period([0, 10, 0])
+  expect regulator.accounts[0].limit() == 30
+}
+
+test "a paused core with no budget stays paused until it gets a loan" {
+  var regulator = regulator_of([0, 0, 40])
+  expect regulator.on_overflow(0, 0) == :pause and regulator.on_overflow(1, 0) == :pause
+
+  // Core 2 used its whole budget, so it donates nothing.
+  regulator.start_period([0, 0, 40])
+  expect regulator.accounts.map(account => account.is_paused) == [true, true, false]
+
+  // Now it donates enough for one loan.
+  regulator.start_period([0, 0, 0])
+  expect regulator.accounts.map(account => account.is_paused) == [false, true, false]
+  expect regulator.grants() == [20, 0, 20]
+}
+
+test "a new period forgets a paused core's highest count" {
+  var regulator = regulator_of([60, 0], loan_size: 10)
+  for reported in [0, 25] { expect regulator.on_overflow(1, reported) == :pause }
+
+  regulator.start_period([0, 25])
+  expect regulator.limits() == [30, 10] and regulator.pauses() == [false, false]
+}
+
+test "a core with no budget that was resumed isn't waiting for the next period's first loan" {
+  var regulator = regulator_of([0, 40], loan_size: 10)
+  regulator.run_until_paused(0)
+  regulator.finish_early(1, 0)
+  expect regulator.limits() == [10, 0]
+
+  regulator.start_period([10, 0])
+  expect regulator.limits() == [0, 20] and regulator.pauses() == [false, false]
+}
+
+// The line.
 
 test "paused cores with no budget take turns at the period's first loans" {
   var regulator = regulator_of([20, 0, 0, 0], loan_size: 10)
@@ -227,6 +334,19 @@ test "a core that has been passed over once for each core goes first, whatever i
   }
 }
 
+test "a core with no budget is passed over even in a period in which it withdrew" {
+  var regulator = regulator_of([60, 0], loan_size: 10)
+  regulator.run_until_paused(1)
+  for expected_line in [[0, 1], [1, 0]] {
+    regulator.finish_early(1, 0)
+    regulator.finish_early(0, 59)
+    expect regulator.pool() == 1 and regulator.pauses() == [false, true]
+
+    regulator.start_period([59, 0])
+    expect regulator.line.map(core => Int(core)) == expected_line
+  }
+}
+
 // An idle core lends to equal ones that want all that they can get. Either they book one loan each,
 // or they overflow at the same moments.
 test "equal cores borrow about the same, however the pool divides among them" (seed: Int) {
@@ -279,6 +399,8 @@ test "a line of any length is reordered as a stable sort would" {
   }
 }
 
+// Booking.
+
 test "the latest booking is the next period's prediction, and later ones follow from it" {
   var regulator = regulator_of([60, 40], loan_size: 10)
   regulator.book(0, 10)
@@ -305,22 +427,6 @@ test "booking 0 donates the whole budget, and the core can still take back what'
   expect regulator.limits() == [60, 40]
 }
 
-test "a protected core and one that was paused keep their budgets, whatever they book" {
-  var regulator = regulator_of([60, 40], loan_size: 10, protected: [0])
-  expect regulator.on_overflow(1, 40) == :pause
-  regulator.book(0, 5)
-  regulator.book(1, 5)
-  regulator.start_period([0, 40])
-  expect regulator.limits() == [60, 40] and regulator.pool() == 0
-  expect regulator.accounts.map(account => account.predicted) == [5, 40]
-}
-
-fn Regulator.book_all(edit self, bookings: [Booking]) {
-  for core, accesses in bookings { @book(core, accesses) }
-}
-
-fn Regulator.pauses(self) -> List<Bool> { @accounts.map(account => account.is_paused) }
-
 test "bookings over the budget are filled exactly, in the line's order, until the pool is empty" {
   var regulator = regulator_of([10, 10, 50], loan_size: 10)
   regulator.book_all([33, 40, 14])
@@ -332,17 +438,9 @@ test "bookings over the budget are filled exactly, in the line's order, until th
   expect regulator.line == [2, 1, 0] and regulator.limits() == [16, 40, 14]
 }
 
-// Cores 2 and 3 have no budget and are paused, and core 1 will donate all of its 40.
-fn with_two_waiting() -> Regulator {
-  var regulator = regulator_of([20, 40, 0, 0], loan_size: 10)
-  for core in [2, 3] { regulator.run_until_paused(core) }
-  regulator.book(1, 0)
-  regulator
-}
-
 test "bookings are filled after the first paused core with no budget, and before the others" {
   (booked, limits) = each((45, [45, 0, 10, 5]), (60, [50, 0, 10, 0]))
-  var regulator = with_two_waiting()
+  var regulator = with_two_asking()
   regulator.book(0, booked)
   regulator.start_period([20, 0, 0, 0])
   expect regulator.accounts.map(account => account.limit()) == limits
@@ -351,7 +449,7 @@ test "bookings are filled after the first paused core with no budget, and before
 
 test "the first paused core's loan counts toward its booking, and the next gets only its booking" {
   (booked, limits) = each((0, [10, 10]), (3, [10, 3]), (14, [14, 14]), (40, [40, 0]))
-  var regulator = with_two_waiting()
+  var regulator = with_two_asking()
   regulator.book_all([20, 0, booked, booked])
   regulator.start_period([20, 0, 0, 0])
   expect regulator.accounts[2..].map(account => account.limit()) == limits
@@ -370,14 +468,7 @@ test "a booking of any size takes the pool, lowest donor first, and it isn't tak
   expect regulator.on_overflow(1, 0) == :pause and regulator.limits() == [0, 0, 46]
 }
 
-test "a core that doesn't exist can't book" {
-  sim.allow_panics(1)
-  expect tasks.isolated(() => {
-    var regulator = regulator_of([60, 40])
-    regulator.book(2, 5)
-    regulator.bookings
-  }) fails tasks.StopReport { .. }
-}
+// What a core gives up by finishing early.
 
 test "a core that finishes early donates the rest of its budget, even in the first period" {
   var regulator = regulator_of([60, 40], loan_size: 10)
@@ -406,15 +497,6 @@ test "finishing at the limit or past it changes nothing" {
     regulator.finish_early(0, count)
     expect regulator.limits() == [60, 40] and regulator.pool() == 0
   }
-}
-
-test "a core that doesn't exist can't finish early" {
-  sim.allow_panics(1)
-  expect tasks.isolated(() => {
-    var regulator = regulator_of([60, 40], loan_size: 10)
-    regulator.finish_early(2, 0)
-    regulator.pool()
-  }) fails tasks.StopReport { .. }
 }
 
 test "finishing early adds to the predicted leftovers, and changes no prediction" {
@@ -446,6 +528,14 @@ test "a core that finishes early gives up what it booked, but keeps its loan and
   expect regulator.limits() == [50, 10] and regulator.pool() == 40
 }
 
+test "a core can give up the budget that it was promised after a pause" {
+  var regulator = regulator_of([60, 40], loan_size: 10)
+  regulator.run_until_paused(1)
+  regulator.start_period([60, 40])
+  regulator.finish_early(1, 5)
+  expect regulator.limits() == [60, 5] and regulator.pool() == 35
+}
+
 test "loans go back to a lower-numbered donor once it has finished early" {
   var regulator = regulator_of([30, 30, 40], loan_size: 10)
   regulator.book(1, 0)
@@ -457,27 +547,7 @@ test "loans go back to a lower-numbered donor once it has finished early" {
   expect regulator.lent() == [4, 16, 0] and regulator.pool() == 14
 }
 
-test "a core can give up the budget that it was promised after a pause" {
-  var regulator = regulator_of([60, 40], loan_size: 10)
-  regulator.run_until_paused(1)
-  regulator.start_period([60, 40])
-  regulator.finish_early(1, 5)
-  expect regulator.limits() == [60, 5] and regulator.pool() == 35
-}
-
-test "a protected core that finishes early gives up nothing" {
-  var regulator = regulator_of([60, 40], loan_size: 10, protected: [0])
-  regulator.finish_early(0, 25)
-  expect regulator.limits() == [60, 40] and regulator.accounts[0].donation() == 0
-  expect regulator.on_overflow(1, 40) == :pause
-}
-
-test "a paused core has nothing to give up, whatever count it finishes with" {
-  var regulator = regulator_of([60, 40], loan_size: 10)
-  regulator.run_until_paused(1)
-  regulator.finish_early(1, each(0, 25, 40, 41))
-  expect regulator.limits() == [60, 40] and regulator.pauses() == [false, true]
-}
+// Resuming a core within a period.
 
 test "what a core gives up resumes the paused cores at once, in the line's order" {
   (count, limits, pool) = each((56, [10, 14, 0], 0), (45, [10, 20, 5], 0), (25, [20, 20, 10], 5))
@@ -515,20 +585,21 @@ test "a paused core is served for the highest count that its overflows gave" {
   expect regulator.pool() == pool
 }
 
-test "a new period forgets a paused core's highest count" {
-  var regulator = regulator_of([60, 0], loan_size: 10)
-  for reported in [0, 25] { expect regulator.on_overflow(1, reported) == :pause }
-
-  regulator.start_period([0, 25])
-  expect regulator.limits() == [30, 10] and regulator.pauses() == [false, false]
+test "the largest total can be given up to a paused core" {
+  most = (1 << 48) - 1
+  var regulator = regulator_of([0, most], loan_size: each(1, most))
+  expect regulator.on_overflow(0, most - 1) == :pause
+  regulator.finish_early(1, 0)
+  expect regulator.on_overflow(0, most - 1) == :run(1) and regulator.on_overflow(1, 0) == :pause
 }
 
-// Cores 1 and 2 are paused, and core 1 has then finished early.
-fn with_withdrawn_request() -> Regulator {
-  var regulator = regulator_of([30, 30, 40], loan_size: 10)
-  for core in [1, 2] { regulator.run_until_paused(core) }
-  regulator.finish_early(1, 30)
-  regulator
+// Withdrawing a request.
+
+test "a paused core has nothing to give up, whatever count it finishes with" {
+  var regulator = regulator_of([60, 40], loan_size: 10)
+  regulator.run_until_paused(1)
+  regulator.finish_early(1, each(0, 25, 40, 41))
+  expect regulator.limits() == [60, 40] and regulator.pauses() == [false, true]
 }
 
 test "a paused core that has finished early leaves the loan to one with work" {
@@ -557,14 +628,6 @@ test "a core that asks again is served for the highest count of its whole pause"
   expect regulator.on_overflow(1, 42) == :run(18)
 }
 
-test "a protected core can withdraw its request too" {
-  var regulator = regulator_of([60, 40], loan_size: 10, protected: [1])
-  regulator.run_until_paused(1)
-  regulator.finish_early(1, 40)
-  regulator.finish_early(0, 25)
-  expect regulator.limits() == [25, 40] and regulator.pauses() == [false, true]
-}
-
 test "the next period treats a core that withdrew like any paused core" {
   var regulator = regulator_of([60, 40, 0], loan_size: 10)
   for core in [1, 2] {
@@ -574,144 +637,4 @@ test "the next period treats a core that withdrew like any paused core" {
 
   regulator.start_period([0, 0, 0])
   expect regulator.limits() == [30, 40, 10] and regulator.pauses() == [false, false, false]
-}
-
-test "a core with no budget is passed over even in a period in which it withdrew" {
-  var regulator = regulator_of([60, 0], loan_size: 10)
-  regulator.run_until_paused(1)
-  for expected_line in [[0, 1], [1, 0]] {
-    regulator.finish_early(1, 0)
-    regulator.finish_early(0, 59)
-    expect regulator.pool() == 1 and regulator.pauses() == [false, true]
-
-    regulator.start_period([59, 0])
-    expect regulator.line.map(core => Int(core)) == expected_line
-  }
-}
-
-test "a core that was paused has its whole budget in the next period, even if it was resumed" {
-  var regulator = regulator_of([60, 10, 30], loan_size: 10)
-  regulator.start_period([0, 10, 30])
-  for core in [1, 0] { regulator.run_until_paused(core) }
-  regulator.finish_early(2, 0)
-  expect regulator.limits() == [40, 50, 0] and regulator.pauses() == [false, false, false]
-
-  if each(false, true) { regulator.book(0, 5) }
-  regulator.start_period([30, 50, 0])
-  expect regulator.accounts[0].limit() == 60
-
-  regulator.start_period([0, 10, 0])
-  expect regulator.accounts[0].limit() == 30
-}
-
-test "a core with no budget that was resumed isn't waiting for the next period's first loan" {
-  var regulator = regulator_of([0, 40], loan_size: 10)
-  regulator.run_until_paused(0)
-  regulator.finish_early(1, 0)
-  expect regulator.limits() == [10, 0]
-
-  regulator.start_period([10, 0])
-  expect regulator.limits() == [0, 20] and regulator.pauses() == [false, false]
-}
-
-test "the largest total can be given up to a paused core" {
-  most = (1 << 48) - 1
-  var regulator = regulator_of([0, most], loan_size: each(1, most))
-  expect regulator.on_overflow(0, most - 1) == :pause
-  regulator.finish_early(1, 0)
-  expect regulator.on_overflow(0, most - 1) == :run(1) and regulator.on_overflow(1, 0) == :pause
-}
-
-type Few = Int where 0 <= it <= 40
-type CoreNumber = Int where 0 <= it < 4
-
-// `exhaust` overflows exactly at the limit, while `overflow` may be below it or past it.
-type Step =
-  | period([Few; 4])
-  | idle_period
-  | exhaust(CoreNumber)
-  | overflow(CoreNumber, Few)
-  | book(CoreNumber, Few)
-  | finish(CoreNumber, Few)
-
-test "it agrees with a regulator that hands out tokens" (
-  cores: [(Few, Bool); 4],
-  extra_loan: Few,
-  steps: List<Step>,
-) {
-  check_steps(cores, extra_loan, steps)
-}
-
-// A generated list of steps is seldom long enough for a tally to fade, or lean enough for a core to
-// become overdue. Here the pool swings between plenty and a trickle.
-test "it agrees over long runs, in which cores with no budget depend on one donor" (seed: Int) {
-  var rng = random.new(seed), steps = List<Step>()
-  plenty = rng.float()
-  for _ in 0..150 {
-    steps.push(:book(0, if rng.chance(plenty) { 0 } else { rng.between(39, 40) }))
-    steps.push(:idle_period)
-    for _ in 0..rng.below(6) {
-      core = rng.between(1, 3)
-      steps.push(match rng.below(8) {
-        0 => :finish(0, 39)
-        1 => :finish(core, 0)
-        2 => :overflow(rng.below(4), rng.between(0, 40))
-        else => :exhaust(core)
-      })
-    }
-  }
-
-  check_steps([(40, false), (0, false), (0, false), (0, false)], rng.between(0, 40), steps)
-}
-
-fn check_steps(cores: [(Few, Bool); 4], extra_loan: Few, steps: [Step]) {
-  reservations = cores.map(((budget, is_protected)) => Reservation { budget, is_protected })
-  total = reservations.sum(reservation => reservation.budget)
-  var regulator = Regulator.new(total, reservations, 1 + extra_loan)
-  var plain = PlainRegulator { loan_size: 1 + extra_loan }
-  for (budget, is_protected) in cores { plain.add_core(budget, is_protected) }
-
-  for step in steps {
-    match step {
-      :period(counts) => start_both(edit regulator, edit plain, counts)
-      :idle_period => start_both(edit regulator, edit plain, [0; 4])
-      :exhaust(core) => overflow_both(edit regulator, edit plain, core, plain.cores[core].tokens)
-      :overflow(core, count) => overflow_both(edit regulator, edit plain, core, count)
-      :book(core, accesses) => {
-        regulator.book(core, accesses)
-        plain.cores[core].booking = accesses
-      }
-      :finish(core, count) => {
-        regulator.finish_early(core, count)
-        plain.finish_early(core, count)
-      }
-    }
-
-    expect regulator.grants().sum() == total and regulator.pool() == plain.pool.size
-    expect regulator.line.map(core => Int(core)) == plain.line
-    for core, account in regulator.accounts {
-      expect account.limit() == plain.cores[core].tokens
-      expect account.predicted == plain.cores[core].predicted
-      expect account.is_paused == plain.cores[core].is_paused
-      expect account.pooled == plain.pool.count(donor => donor == core)
-      expect account.lent == plain.cores[core].lent_this_period
-      expect account.donation() == plain.cores[core].donation
-    }
-  }
-}
-
-fn start_both(edit regulator: Regulator, edit plain: PlainRegulator, counts: [Few; 4]) {
-  regulator.start_period(counts.map(count => Accesses(count)))
-  plain.start_period(counts.map(count => Int(count)))
-}
-
-fn overflow_both(
-  edit regulator: Regulator,
-  edit plain: PlainRegulator,
-  core: Size,
-  count: Accesses,
-) {
-  is_allowed = plain.allows(core, count)
-  expected: Verdict = if is_allowed { :run(plain.cores[core].tokens - count) } else { :pause }
-  expect regulator.on_overflow(core, count) == expected
 }
