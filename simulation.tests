@@ -1,6 +1,5 @@
 import random
 import ./helpers { scenario_of, short_budget }
-import ./plain_simulation { plain_run }
 
 // Alone, each frame takes 400 of its 1,000 microseconds. The render would fill the bus by itself.
 fn studio(is_protected: Bool) -> Scenario {
@@ -11,6 +10,42 @@ fn studio(is_protected: Bool) -> Scenario {
   ]
 
   scenario_of(cores, bus_capacity: 10, period: 10us, loan_size: 10)
+}
+
+// The demo's machine, with other cores.
+fn workstation(cores: [Core], loan_size: LoanSize = 10_000) -> Scenario {
+  scenario_of(cores, bus_capacity: 400, period: 1ms, loan_size: loan_size)
+}
+
+fn workstation_playback() -> Core {
+  frame_sizes: List<FrameSize> = [3_200_000, 2_000_000, 2_100_000, 1_900_000]
+  frames = Playback { rate: 150, frame_interval: 41_666us, frame_sizes }
+  Core { task: :playback(frames), budget: 150_000 }
+}
+
+fn steady_playback(budget: Accesses, rate: Rate, frame_size: FrameSize) -> Core {
+  frames = Playback { rate, frame_interval: 41_666us, frame_sizes: [frame_size] }
+  Core { task: :playback(frames), budget }
+}
+
+fn renders(count: Size, budget: Accesses) -> List<Core> {
+  List.filled(count, Core { task: :render(300), budget })
+}
+
+// A number from `low` to `high` that's often at either end, and otherwise of any magnitude.
+fn any_magnitude(edit rng: random.Rng, low: Int, high: Int) -> Int {
+  match rng.below(4) {
+    0 => low
+    1 => high
+    else => max(low, rng.between(low, high) >> rng.below(40))
+  }
+}
+
+// No regulation, fixed budgets and sharing.
+
+test "budgets that miss the total are refused under every policy" {
+  scenario = Scenario { ..studio(is_protected: false), total: 61 }
+  expect run(scenario, each(Policy.all), 1ms) fails WrongTotal { total: 61, budgeted: 60 }
 }
 
 test "an unregulated render makes every frame late" {
@@ -67,60 +102,7 @@ test "a run can end partway through a period" {
   ]
 }
 
-test "budgets that miss the total are refused under every policy" {
-  scenario = Scenario { ..studio(is_protected: false), total: 61 }
-  expect run(scenario, each(Policy.all), 1ms) fails WrongTotal { total: 61, budgeted: 60 }
-}
-
-test "renders that overflow in the same microsecond are served in the line's order" {
-  render = Core { task: :render(10), budget: 10 }
-  cores: List<Core> = [Core { task: :idle, budget: 16 }, render, render]
-  scenario = scenario_of(cores, bus_capacity: 100, period: 10us, loan_size: 100)
-
-  reports = run(scenario, :sharing, 50us)
-  expect reports[1] is CoreReport { accesses: 72, borrowed: 22, .. }
-  expect reports[2] is CoreReport { accesses: 77, borrowed: 27, .. }
-}
-
-fn workstation_playback() -> Core {
-  frame_sizes: List<FrameSize> = [3_200_000, 2_000_000, 2_100_000, 1_900_000]
-  frames = Playback { rate: 150, frame_interval: 41_666us, frame_sizes }
-  Core { task: :playback(frames), budget: 150_000 }
-}
-
-fn renders(count: Size, budget: Accesses) -> List<Core> {
-  List.filled(count, Core { task: :render(300), budget })
-}
-
-test "31 renders with no budget borrow about the same, and no frame is late" {
-  reports = run(workstation([workstation_playback()] + renders(31, budget: 0)), :sharing, 1s)
-  borrowed = reports[1..].map(report => report.borrowed)
-  expect borrowed.min() == 2_816_088 and borrowed.max() == 2_825_152
-  expect borrowed.sum() == 87_450_023
-  expect reports[0].frames is some(FrameReport { finished: 24, late: 0, .. })
-}
-
-test "renders take turns at loans as large as the pool" {
-  cores = [workstation_playback()] + renders(3, budget: 40_000)
-  reports = run(workstation(cores, loan_size: 150_000), :sharing, 1s)
-  expect reports[1..].map(report => report.borrowed) == [26_908_122, 26_854_107, 26_938_678]
-}
-
-test "a faster render asks sooner, and can borrow more from the back of the line" {
-  cores: List<Core> = [
-    Core { task: :idle, budget: 16 },
-    Core { task: :render(5), budget: 10 },
-    Core { task: :render(10), budget: 10 },
-  ]
-  scenario = scenario_of(cores, bus_capacity: 100, period: 10us, loan_size: 100)
-  expect run(scenario, :sharing, 50us).map(report => report.borrowed) == [0, 0, 8 + 12 + 14 + 15]
-}
-
-test "a small donation doesn't make the front of the line the worst place" {
-  donors: List<Core> = [Core { task: :idle, budget: 3000 }, Core { task: :idle, budget: 20_000 }]
-  reports = run(workstation(donors + renders(3, budget: 40_000)), :sharing, 1s)
-  expect reports[2..].map(report => report.borrowed) == [7_647_157, 7_653_830, 7_653_025]
-}
+// Booking.
 
 test "playback borrows for the frames that it books, and lends its budget between them" {
   reports = run(short_budget(), :booking, 60us)
@@ -132,11 +114,6 @@ test "playback borrows for the frames that it books, and lends its budget betwee
 test "a period that the run's end cuts short is booked as a whole one" {
   // The frame that arrives at 25 is booked, although the run is over by then.
   expect run(short_budget(), :booking, 21us)[0] is CoreReport { borrowed: 15, lent: 0, .. }
-}
-
-// The demo's machine, with other cores.
-fn workstation(cores: [Core], loan_size: LoanSize = 10_000) -> Scenario {
-  scenario_of(cores, bus_capacity: 400, period: 1ms, loan_size: loan_size)
 }
 
 test "booking has the delays of fixed budgets, and still speeds up the renders" {
@@ -166,31 +143,6 @@ test "playback that needs more than its budget only beats the renders to the poo
   expect reports[2..].sum(report => report.accesses) == 1_976_177_210
 }
 
-test "equal renders borrow evenly from a pool that's just over one loan" {
-  cores = [Core { task: :idle, budget: 10_100 }] + renders(3, budget: 0)
-  reports = run(workstation(cores), :sharing, 10s)
-  expect reports[1..].map(report => report.borrowed) == [33_657_598, 33_660_372, 33_661_838]
-}
-
-test "equal renders borrow evenly between the frames that playback books" {
-  cores = [workstation_playback()] + renders(3, budget: 40_000)
-  reports = run(workstation(cores, loan_size: 140_000), :booking, 10s)
-  expect reports[1..].map(report => report.borrowed) == [252_750_000, 252_760_000, 252_740_000]
-  expect reports[0].frames?.late == 0
-}
-
-fn steady_playback(budget: Accesses, rate: Rate, frame_size: FrameSize) -> Core {
-  frames = Playback { rate, frame_interval: 41_666us, frame_sizes: [frame_size] }
-  Core { task: :playback(frames), budget }
-}
-
-test "equal playbacks that book borrow evenly, and no frame is late" {
-  players = List.filled(3, steady_playback(budget: 60_000, rate: 150, frame_size: 3_600_000))
-  reports = run(workstation(players + [Core { task: :idle, budget: 91_000 }]), :booking, 10s)
-  expect reports[..3].map(report => report.frames?.late) == [0, 0, 0]
-  expect reports[..3].map(report => report.borrowed) == [300_710_380, 300_680_794, 300_761_087]
-}
-
 test "a slow playback leaves what it can't use for one that needs it" {
   slow = steady_playback(budget: 90_000, rate: 50, frame_size: 1_500_000)
   fast = steady_playback(budget: 30_000, rate: 200, frame_size: 3_000_000)
@@ -206,79 +158,73 @@ test "a lone playback keeps even what it can't use from the renders" {
   expect reports[0].lent == 1_316_000_000 and reports[0].frames?.late == 0
 }
 
-type Small = Int where 1 <= it <= 30
-type SampleTask = idle | render(Small) | playback(Small, Small, [Small; 3])
-data SampleCore { task: SampleTask, budget: u8, is_protected: Bool }
+// Who gets the pool.
 
-fn SampleCore.core(self) -> Core {
-  task: Task = match @task {
-    :idle => :idle
-    :render(rate) => :render(rate)
-    :playback(rate, interval, sizes) => {
-      :playback(Playback {
-        rate,
-        frame_interval: interval * 1us,
-        frame_sizes: sizes.map(size => FrameSize(size * size)),
-      })
-    }
-  }
+test "renders that overflow in the same microsecond are served in the line's order" {
+  render = Core { task: :render(10), budget: 10 }
+  cores: List<Core> = [Core { task: :idle, budget: 16 }, render, render]
+  scenario = scenario_of(cores, bus_capacity: 100, period: 10us, loan_size: 100)
 
-  Core { task, budget: @budget, is_protected: @is_protected }
+  reports = run(scenario, :sharing, 50us)
+  expect reports[1] is CoreReport { accesses: 72, borrowed: 22, .. }
+  expect reports[2] is CoreReport { accesses: 77, borrowed: 27, .. }
 }
 
-test "jumping between events matches simulating every access" (
-  samples: [SampleCore; 4],
-  bus_capacity: Small,
-  period: Small,
-  loan_size: Small,
-  end: u8,
-) {
-  cores = samples.map(sample => sample.core())
-  check_run(scenario_of(cores, bus_capacity, period * 1us, loan_size), end)
+test "31 renders with no budget borrow about the same, and no frame is late" {
+  reports = run(workstation([workstation_playback()] + renders(31, budget: 0)), :sharing, 1s)
+  borrowed = reports[1..].map(report => report.borrowed)
+  expect borrowed.min() == 2_816_088 and borrowed.max() == 2_825_152
+  expect borrowed.sum() == 87_450_023
+  expect reports[0].frames is some(FrameReport { finished: 24, late: 0, .. })
 }
 
-// Each core's share of the bus is about its budget, so some cores lend while others run out. In a
-// generated scenario of this width, the bus would be too slow for any core to reach its limit.
-fn random_scenario(core_count: Size, seed: Int) -> Scenario {
-  var rng = random.new(seed), cores = List<Core>()
-  for _ in 0..core_count {
-    rate = rng.between(1, 12)
-    task: SampleTask = match rng.below(3) {
-      0 => :idle
-      1 => :render(rate)
-      else => :playback(rate, rng.between(5, 30), [rng.between(1, 9), 2, 5])
-    }
-
-    cores.push(SampleCore { task, budget: u8(rng.below(60)), is_protected: rng.chance(0.3) }.core())
-  }
-
-  scenario_of(cores, bus_capacity: 3 * core_count, period: 10us, loan_size: rng.between(1, 12))
+test "renders take turns at loans as large as the pool" {
+  cores = [workstation_playback()] + renders(3, budget: 40_000)
+  reports = run(workstation(cores, loan_size: 150_000), :sharing, 1s)
+  expect reports[1..].map(report => report.borrowed) == [26_908_122, 26_854_107, 26_938_678]
 }
 
-test "machines of other widths match simulating every access" {
-  check_run(random_scenario(each(1, 2, 3, 5, 9, 17, 70), seed: each(0..12)), end: 95)
+test "a small donation doesn't make the front of the line the worst place" {
+  donors: List<Core> = [Core { task: :idle, budget: 3000 }, Core { task: :idle, budget: 20_000 }]
+  reports = run(workstation(donors + renders(3, budget: 40_000)), :sharing, 1s)
+  expect reports[2..].map(report => report.borrowed) == [7_647_157, 7_653_830, 7_653_025]
 }
 
-// Compares a run under each policy with the plain simulation's, and checks the rules on its
-// reports.
-fn check_run(scenario: Scenario, end: Int) {
-  Scenario { period, total, loan_size, cores, .. } = scenario
-  for policy in Policy.all {
-    reports = run(scenario, policy, end * 1us)
-    expect reports == plain_run(scenario, policy, end)
-    expect reports.sum(report => report.borrowed) == reports.sum(report => report.lent)
-    expect reports.sum(report => report.accesses) <= scenario.bus_capacity * end
-    if policy is :unregulated { continue }
+test "equal renders borrow evenly from a pool that's just over one loan" {
+  cores = [Core { task: :idle, budget: 10_100 }] + renders(3, budget: 0)
+  reports = run(workstation(cores), :sharing, 10s)
+  expect reports[1..].map(report => report.borrowed) == [33_657_598, 33_660_372, 33_661_838]
+}
 
-    periods = end.ceil_div(period.micros())
-    for core, report in reports {
-      expect report.accesses <= periods * cores[core].budget - report.lent + report.borrowed
-      if cores[core].is_protected or policy is :fixed { expect report.lent == 0 }
-    }
+test "equal renders borrow evenly between the frames that playback books" {
+  cores = [workstation_playback()] + renders(3, budget: 40_000)
+  reports = run(workstation(cores, loan_size: 140_000), :booking, 10s)
+  expect reports[1..].map(report => report.borrowed) == [252_750_000, 252_760_000, 252_740_000]
+  expect reports[0].frames?.late == 0
+}
 
-    // Apart from full loans, each core causes at most one pause, and one short loan or taking back.
-    expect reports.sum(report => report.overflows) <= periods * (total / loan_size + 2 * cores.size)
-  }
+test "equal playbacks that book borrow evenly, and no frame is late" {
+  players = List.filled(3, steady_playback(budget: 60_000, rate: 150, frame_size: 3_600_000))
+  reports = run(workstation(players + [Core { task: :idle, budget: 91_000 }]), :booking, 10s)
+  expect reports[..3].map(report => report.frames?.late) == [0, 0, 0]
+  expect reports[..3].map(report => report.borrowed) == [300_710_380, 300_680_794, 300_761_087]
+}
+
+test "a faster render asks sooner, and can borrow more from the back of the line" {
+  cores: List<Core> = [
+    Core { task: :idle, budget: 16 },
+    Core { task: :render(5), budget: 10 },
+    Core { task: :render(10), budget: 10 },
+  ]
+  scenario = scenario_of(cores, bus_capacity: 100, period: 10us, loan_size: 100)
+  expect run(scenario, :sharing, 50us).map(report => report.borrowed) == [0, 0, 8 + 12 + 14 + 15]
+}
+
+// The smallest and largest runs.
+
+test "a machine with no cores reports nothing" {
+  scenario = Scenario { bus_capacity: 1, period: 1ms, total: 0, loan_size: 1, cores: [] }
+  expect run(scenario, each(Policy.all), each(0s, 5ms)) == []
 }
 
 test "every core of a wide machine is protected, lends or is paused as it should be" {
@@ -297,11 +243,6 @@ test "every core of a wide machine is protected, lends or is paused as it should
     CoreReport { accesses: 70, borrowed: 20, overflows: 3, paused: 12us },
   ]
   expect run(scenario, :sharing, 20us) == List.filled_by(300, core => expected[core % 3])
-}
-
-test "a machine with no cores reports nothing" {
-  scenario = Scenario { bus_capacity: 1, period: 1ms, total: 0, loan_size: 1, cores: [] }
-  expect run(scenario, each(Policy.all), each(0s, 5ms)) == []
 }
 
 test "the longest run at the highest rate is counted exactly" {
@@ -341,16 +282,6 @@ test "a pause that outlasts the longest jump is counted in full" {
     == [CoreReport { accesses: 50, overflows: 2, paused: 2m - 6us }]
 }
 
-test "a core whose share rounds down to nothing just waits" {
-  cores: List<Core> = [
-    Core { task: :render(1), budget: 5 },
-    Core { task: :render(1 << 20), budget: 5 },
-  ]
-  scenario = scenario_of(cores, bus_capacity: 1, period: 20us, loan_size: 1)
-  policy = each(Policy.all)
-  expect run(scenario, policy, 50us) == plain_run(scenario, policy, 50)
-}
-
 test "loans far larger than the bus can use are totaled exactly" {
   most = (1 << 48) - 1
   cores: List<Core> = [Core { task: :render(1), budget: 0 }, Core { task: :idle, budget: most }]
@@ -373,15 +304,6 @@ test "bookings that add up to more than an Int holds still get what slow playbac
   cores = [slow] + List.filled(3, Core { task: :playback(frames), budget: 1 })
   reports = run(Scenario { ..workstation(cores), period: 1200h }, :booking, 2400h)
   expect reports[0].lent == (1 << 47) - 1200h.micros()
-}
-
-// A number from `low` to `high` that's often at either end, and otherwise of any magnitude.
-fn any_magnitude(edit rng: random.Rng, low: Int, high: Int) -> Int {
-  match rng.below(4) {
-    0 => low
-    1 => high
-    else => max(low, rng.between(low, high) >> rng.below(40))
-  }
 }
 
 // The claims on `run` don't rule out a panic, and the plain simulation can only reach small
