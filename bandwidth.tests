@@ -81,6 +81,30 @@ test "a core that doesn't exist can't finish early" {
   }) fails tasks.StopReport { .. }
 }
 
+test "a core that doesn't exist can't overflow" {
+  sim.allow_panics(1)
+  expect tasks.isolated(() => {
+    var regulator = regulator_of([60, 40])
+    regulator.on_overflow(2, 0)
+  }) fails tasks.StopReport { .. }
+}
+
+test "a period can't start with too few counts, or too many" {
+  counts = List.filled(each(1, 3), Accesses(0))
+  sim.allow_panics(1)
+  expect tasks.isolated(() => {
+    var regulator = regulator_of([60, 40])
+    regulator.start_period(counts)
+    regulator.pool()
+  }) fails tasks.StopReport { .. }
+}
+
+test "a regulator with no cores can start a period" {
+  var regulator = regulator_of([])
+  regulator.start_period([])
+  expect regulator.total == 0 and regulator.pool() == 0 and regulator.line.is_empty()
+}
+
 // Predictions and loans.
 
 test "each core's demand is predicted from its own count" {
@@ -258,6 +282,13 @@ test "a core with no budget that was resumed isn't waiting for the next period's
   expect regulator.limits() == [0, 20] and regulator.pauses() == [false, false]
 }
 
+test "a core with no budget only counts as paused in a new period if its first loans leave it so" {
+  var regulator = regulator_of([0, 0, 40])
+  for core in [0, 1] { regulator.run_until_paused(core) }
+  regulator.start_period([0, 0, 0])
+  expect regulator.accounts.map(account => account.was_paused) == [false, true, false]
+}
+
 // The line.
 
 test "paused cores with no budget take turns at the period's first loans" {
@@ -343,6 +374,23 @@ test "a core with no budget is passed over even in a period in which it withdrew
     expect regulator.pool() == 1 and regulator.pauses() == [false, true]
 
     regulator.start_period([59, 0])
+    expect regulator.line.map(core => Int(core)) == expected_line
+  }
+}
+
+test "a core is only passed over in a period that had a donation, even one that was taken back" {
+  var regulator = regulator_of([60, 0], loan_size: 10)
+  expect regulator.on_overflow(1, 0) == :pause
+  for _ in 0..3 {
+    regulator.start_period([60, 0])
+    expect regulator.pool() == 0 and regulator.line == [0, 1]
+  }
+
+  for expected_line in [[0, 1], [1, 0]] {
+    regulator.finish_early(1, 0)
+    regulator.finish_early(0, 20)
+    expect regulator.on_overflow(0, 20) == :run(40)
+    regulator.start_period([60, 0])
     expect regulator.line.map(core => Int(core)) == expected_line
   }
 }
@@ -637,4 +685,15 @@ test "the next period treats a core that withdrew like any paused core" {
 
   regulator.start_period([0, 0, 0])
   expect regulator.limits() == [30, 40, 10] and regulator.pauses() == [false, false, false]
+}
+
+test "a core that withdrew and then booked is resumed with its booking" {
+  var regulator = regulator_of([60, 0], loan_size: 10)
+  expect regulator.on_overflow(1, 0) == :pause
+  regulator.finish_early(1, 0)
+  regulator.book(1, 25)
+
+  regulator.start_period([0, 0])
+  expect regulator.limits() == [30, 25] and regulator.pool() == 5
+  expect regulator.pauses() == [false, false]
 }

@@ -28,6 +28,13 @@ fn steady_playback(budget: Accesses, rate: Rate, frame_size: FrameSize) -> Core 
   Core { task: :playback(frames), budget }
 }
 
+// The first can use only 50,000 of its budget in a period, and the second needs more than its own.
+fn slow_and_fast_playback() -> List<Core> {
+  slow = steady_playback(budget: 90_000, rate: 50, frame_size: 1_500_000)
+  fast = steady_playback(budget: 30_000, rate: 200, frame_size: 3_000_000)
+  [slow, fast]
+}
+
 fn renders(count: Size, budget: Accesses) -> List<Core> {
   List.filled(count, Core { task: :render(300), budget })
 }
@@ -75,6 +82,15 @@ test "sharing gives the render what playback lends" {
 test "protected playback runs just as it does with fixed budgets" {
   scenario = studio(is_protected: true)
   expect run(scenario, :sharing, 8ms) == run(scenario, :fixed, 8ms)
+}
+
+test "another core's loans can make protected playback late, unless that donor is protected too" {
+  (is_protected, late, worst_delay) = each((false, 6, 27_585us), (true, 0, 8175us))
+  player = Core { ..workstation_playback(), is_protected: true }
+  donor = Core { task: :idle, budget: 130_000, is_protected }
+  cores = [player, donor] + List.filled(3, Core { task: :render(900), budget: 40_000 })
+  frames = run(workstation(cores), :sharing, 1s)[0].frames
+  expect frames?.late == late and frames?.worst_delay == worst_delay
 }
 
 test "a render that's granted nothing stays paused, and out of playback's way" {
@@ -144,11 +160,34 @@ test "playback that needs more than its budget only beats the renders to the poo
 }
 
 test "a slow playback leaves what it can't use for one that needs it" {
-  slow = steady_playback(budget: 90_000, rate: 50, frame_size: 1_500_000)
-  fast = steady_playback(budget: 30_000, rate: 200, frame_size: 3_000_000)
-  reports = run(workstation([slow, fast]), :booking, 10s)
+  reports = run(workstation(slow_and_fast_playback()), :booking, 10s)
   expect reports.map(report => report.frames?.late) == [0, 0]
   expect reports[1].borrowed == 448_354_400
+}
+
+test "a paused render borrows ahead of the bookings, unless it has a budget of even 1" {
+  (budget, late, rendered) = each((0, 16, 9_990_000), (1, 0, 9_947_800))
+  reports = run(workstation(slow_and_fast_playback() + renders(1, budget)), :booking, 1s)
+  expect reports[0].frames?.late == 0 and reports[1].frames?.late == late
+  expect reports[2].accesses == rendered
+}
+
+test "slow playbacks make room lowest-numbered first, unless they're protected" {
+  (protected, first_lent, second_lent, borrowed) = each(
+    ([false, false, false], 20, 10, 30),
+    ([false, false, true], 20, 10, 30),
+    ([true, false, false], 0, 20, 20),
+  )
+
+  var cores = List<Core>()
+  for core, (budget, rate) in [(30, 1), (30, 1), (10, 4)] {
+    frames = Playback { rate, frame_interval: 1ms, frame_sizes: [1000] }
+    cores.push(Core { task: :playback(frames), budget, is_protected: protected[core] })
+  }
+
+  reports = run(scenario_of(cores, bus_capacity: 100, period: 10us, loan_size: 10), :booking, 20us)
+  expect reports.map(report => report.lent) == [first_lent, second_lent, 0]
+  expect reports[2].borrowed == borrowed
 }
 
 test "a lone playback keeps even what it can't use from the renders" {
@@ -218,6 +257,14 @@ test "a faster render asks sooner, and can borrow more from the back of the line
   ]
   scenario = scenario_of(cores, bus_capacity: 100, period: 10us, loan_size: 100)
   expect run(scenario, :sharing, 50us).map(report => report.borrowed) == [0, 0, 8 + 12 + 14 + 15]
+}
+
+test "a render that asks a moment later may borrow nothing, unless the loans are small" {
+  (loan_size, borrowed) =
+    each((10_000, [0, 9_980_012, 9_979_993]), (100, [6_653_362, 6_653_315, 6_653_328]))
+  cores = [Core { task: :idle, budget: 20_000 }] + renders(1, 40_000) + renders(2, 39_999)
+  reports = run(workstation(cores, loan_size), :sharing, 1s)
+  expect reports[1..].map(report => Int(report.borrowed)) == borrowed
 }
 
 // The smallest and largest runs.
