@@ -8,8 +8,14 @@
 
 pub module
 
+part regulator_terms, former_terms
+
 import ./forecast
 import ./line { Standing }
+import ./loan_terms {
+  drew_in_order, is_answered, is_filled, is_pool_empty, is_whole_or_last, lent_at_or_ahead, loan_to,
+  nobody_is_overtaken,
+}
 
 // A number of memory accesses. A processor's performance counters are 48 bits wide.
 pub type Accesses = Int where 0 <= it < 1 << 48
@@ -68,7 +74,7 @@ pub type Account {
   claim if @has_withdrawn { @is_paused }
 
 // Whether the core is paused, and still wants a loan.
-fn Account.is_asking(self) -> Bool { @is_paused and not @has_withdrawn }
+internal fn Account.is_asking(self) -> Bool { @is_paused and not @has_withdrawn }
 
 // The most that the core has had lent or in the pool at once, in this period.
 pub fn Account.donation(self) -> Int {
@@ -194,16 +200,6 @@ pub type Regulator {
 
   claim every pub method { @has_settings_of(old self) }
 
-pub spec fn Regulator.has_settings_of(self, other: Regulator) -> Bool {
-  @total == other.total
-    and @loan_size == other.loan_size
-    and @accounts.size == other.accounts.size
-    and every core, account in @accounts {
-      account.budget == other.accounts[core].budget
-        and account.is_protected == other.accounts[core].is_protected
-    }
-}
-
 // Starts the first period, in which nothing is donated. Cores are numbered by their positions in
 // `reservations`. A core borrows `loan_size` accesses at a time, so a larger one means fewer
 // interrupts, and a smaller one spreads a period's pool over more cores.
@@ -293,10 +289,14 @@ pub fn Regulator.start_period(edit self, counts: [Accesses]) {
 
   // Only a core that booked gets a loan while one that's ahead of it in the new line is left
   // paused.
-  claim @served_in_line(old @bookings)
+  claim nobody_is_overtaken(@line, @accounts, before: [], bookings: old @bookings)
 
   // Bookings can't take all of the pool from the paused cores.
-  claim @served_first_in_line()
+  claim every place, core in @line {
+    if @accounts[core].is_paused and @has_donation() {
+      lent_at_or_ahead(place, @line, @accounts, before: [])
+    }
+  }
 
   // A booking only falls short if the pool is empty, and at most one core has borrowed without one.
   claim @honored(old @bookings)
@@ -306,9 +306,7 @@ pub fn Regulator.start_period(edit self, counts: [Accesses]) {
 
   // A loan that wasn't booked is whole, unless it empties the pool.
   claim every core, account in @accounts {
-    if (old @bookings)[core] is none {
-      account.borrowed == 0 or account.borrowed == @loan_size or @is_pool_empty()
-    }
+    if (old @bookings)[core] is none { is_whole_or_last(account.borrowed, @loan_size, @accounts) }
   }
 
   // No pause or loan carries over, except that a paused core with no budget still wants a loan. Any
@@ -396,17 +394,22 @@ pub fn Regulator.start_period(edit self, counts: [Accesses]) {
 // Makes the loans that are due as a period starts, which uses up the bookings.
 fn Regulator.make_opening_loans(edit self) {
   proved require every account in @accounts { account.borrowed == 0 and not account.is_paused }
+  proved require every account in @accounts { account.donation() == account.pooled }
   proved require every account in @accounts {
     if account.is_waiting { account.budget == 0 and account.asked_at == 0 }
   }
 
   claim @only_made_loans(old self) and every booking in @bookings { booking is none }
-  claim @served_in_line(old @bookings) and @served_first_in_line()
+  claim nobody_is_overtaken(@line, @accounts, before: [], bookings: old @bookings)
+  claim every place, core in @line {
+    if @accounts[core].is_paused and @has_donation() {
+      lent_at_or_ahead(place, @line, @accounts, before: [])
+    }
+  }
+
   claim @honored(old @bookings) and @filled_in_line(old @bookings)
   claim every core, account in @accounts {
-    if (old @bookings)[core] is none {
-      account.borrowed == 0 or account.borrowed == @loan_size or @is_pool_empty()
-    }
+    if (old @bookings)[core] is none { is_whole_or_last(account.borrowed, @loan_size, @accounts) }
   }
 
   claim every core, account in @accounts {
@@ -437,7 +440,8 @@ fn Regulator.serve_first_waiting_core(edit self) {
   claim @only_made_loans(old self) and @bookings == old @bookings
   claim every account in @accounts {
     not account.is_paused
-      and (account.borrowed == 0 or (account.is_waiting and @is_one_loan(account.borrowed)))
+      and (account.borrowed == 0 or (account.is_waiting and account.borrowed <= @loan_size))
+      and is_whole_or_last(account.borrowed, @loan_size, @accounts)
   }
 
   claim every core, account in @accounts {
@@ -453,8 +457,8 @@ fn Regulator.serve_first_waiting_core(edit self) {
   }
 
   claim every place, core in @line {
-    if @accounts[core].is_waiting and not (old self).is_pool_empty() {
-      any ahead in 0..=place { @accounts[@line[ahead]].borrowed > 0 }
+    if @accounts[core].is_waiting and not is_pool_empty(old @accounts) {
+      lent_at_or_ahead(place, @line, @accounts, old @accounts)
     }
   }
 
@@ -470,7 +474,7 @@ fn Regulator.fill_bookings(edit self) {
   proved require every account in @accounts { not account.is_paused }
   claim @only_made_loans(old self) and @bookings == old @bookings
   claim every core, account in @accounts {
-    @has_filled(account, (old @accounts)[core], @bookings[core])
+    not account.is_paused and is_filled(account, (old @accounts)[core], @bookings[core], @accounts)
   }
 
   claim every later, core in @line {
@@ -487,7 +491,13 @@ fn Regulator.fill_bookings(edit self) {
   for place in 0..@line.size {
     invariant @only_made_loans(old self) and @bookings == old @bookings
     invariant every done in 0..place {
-      @has_filled(@accounts[@line[done]], (old @accounts)[@line[done]], @bookings[@line[done]])
+      not @accounts[@line[done]].is_paused
+        and is_filled(
+          @accounts[@line[done]],
+          (old @accounts)[@line[done]],
+          @bookings[@line[done]],
+          @accounts,
+        )
     }
 
     invariant every later in place..@line.size {
@@ -516,14 +526,15 @@ fn Regulator.serve_waiting_cores(edit self) {
 
   claim @only_made_loans(old self) and @bookings == old @bookings
   claim every core, account in @accounts { @has_served(account, (old @accounts)[core]) }
-  claim if (old self).is_pool_empty() {
+  claim if is_pool_empty(old @accounts) {
     every core, account in @accounts { account.borrowed == (old @accounts)[core].borrowed }
   }
 
-  claim @passed_no_asking_core(old self) and @drew_in_order(old self)
+  claim nobody_is_overtaken(@line, @accounts, old @accounts, bookings: [])
+  claim drew_in_order(@accounts, old @accounts)
   claim every place, core in @line {
-    if @accounts[core].is_asking() and not (old self).is_pool_empty() {
-      @lent_up_to(place, old self)
+    if @accounts[core].is_asking() and not is_pool_empty(old @accounts) {
+      lent_at_or_ahead(place, @line, @accounts, old @accounts)
     }
   }
 
@@ -566,7 +577,9 @@ pub fn Regulator.on_overflow(edit self, core: Size, count: Accesses) -> Verdict 
   claim (result is :pause) == @accounts[core].is_paused
   claim if result is :run(more) { more > 0 and count + more == @accounts[core].limit() }
   claim if result is :run(_) { @accounts[core].limit() > highest }
-  claim if @accounts[core].is_asking() { @is_pool_empty() and highest >= @accounts[core].grant() }
+  claim if @accounts[core].is_asking() {
+    is_pool_empty(@accounts) and highest >= @accounts[core].grant()
+  }
 
   // Only a core's own overflow, at or past its limit, renews a request that it withdrew.
   claim every other, account in @accounts {
@@ -616,10 +629,10 @@ pub fn Regulator.on_overflow(edit self, core: Size, count: Accesses) -> Verdict 
   }
 
   // Short loans can't cause a storm of interrupts, since one empties the pool.
-  claim @got_whole_loans(core, old self)
+  claim is_whole_or_last(loan_to(core, @accounts, old @accounts), @loan_size, @accounts)
 
   // A donor is only drawn on once those with lower numbers have nothing left.
-  claim @drew_in_order(old self)
+  claim drew_in_order(@accounts, old @accounts)
 
   // The work is limited by the number of cores, whatever the count and the loan size.
   claim Account.lend.calls.size <= @accounts.size
@@ -690,7 +703,7 @@ pub fn Regulator.finish_early(edit self, core: Size, count: Accesses) {
     account.was_paused == earlier.was_paused
       and account.asked_at == earlier.asked_at
       and if earlier.is_paused and not account.has_withdrawn {
-        @has_answered_again(account, earlier)
+        is_answered(account, earlier, @loan_size, @accounts)
       } else {
         account.is_paused == earlier.is_paused and account.borrowed == earlier.borrowed
       }
@@ -700,14 +713,17 @@ pub fn Regulator.finish_early(edit self, core: Size, count: Accesses) {
   claim every other, account in @accounts {
     earlier = (old @accounts)[other]
     if earlier.is_paused and not account.has_withdrawn {
-      if account.is_paused { @is_pool_empty() } else { account.limit() > earlier.limit() }
+      if account.is_paused { is_pool_empty(@accounts) } else { account.limit() > earlier.limit() }
     }
   }
 
   // The loans go in the line's order, and come from the lowest-numbered donor first.
-  claim @passed_no_asking_core(old self) and @drew_in_order(old self)
+  claim nobody_is_overtaken(@line, @accounts, old @accounts, bookings: [])
+  claim drew_in_order(@accounts, old @accounts)
   claim every place, other in @line {
-    if @accounts[other].is_asking() and given_up > 0 { @lent_up_to(place, old self) }
+    if @accounts[other].is_asking() and given_up > 0 {
+      lent_at_or_ahead(place, @line, @accounts, old @accounts)
+    }
   }
 
   claim never panics
@@ -744,7 +760,9 @@ inline fn Regulator.borrow_or_pause(edit self, core: Size, wanted: Size) {
   spec had = (old @accounts)[core].borrowed
 
   claim @only_made_loans(old self) and @only_affected(core, old self)
-  claim @drew_in_order(old self) and @got_whole_loans(core, old self) and @bookings == old @bookings
+  claim drew_in_order(@accounts, old @accounts)
+    and is_whole_or_last(loan_to(core, @accounts, old @accounts), @loan_size, @accounts)
+    and @bookings == old @bookings
   claim every other, account in @accounts {
     other == core or account.borrowed == (old @accounts)[other].borrowed
   }
@@ -752,8 +770,8 @@ inline fn Regulator.borrow_or_pause(edit self, core: Size, wanted: Size) {
   claim had <= @accounts[core].borrowed < had + wanted + @loan_size
   claim @accounts[core].is_paused == (@accounts[core].borrowed < had + wanted)
   claim if wanted <= @loan_size { @accounts[core].borrowed <= had + @loan_size }
-  claim if (old self).is_pool_empty() { @accounts[core].borrowed == had }
-  claim @accounts[core].borrowed >= had + @loan_size or @is_pool_empty()
+  claim if is_pool_empty(old @accounts) { @accounts[core].borrowed == had }
+  claim @accounts[core].borrowed >= had + @loan_size or is_pool_empty(@accounts)
   claim Account.lend.calls.size <= @accounts.size
   claim never panics
   claim terminates
@@ -772,14 +790,16 @@ inline fn Regulator.borrow_or_pause(edit self, core: Size, wanted: Size) {
 inline fn Regulator.borrow(edit self, core: Size, most: Booking) -> Accesses {
   proved require core < @accounts.size and most > 0 and not @accounts[core].is_paused
 
-  claim @only_made_loans(old self) and @only_affected(core, old self) and @drew_in_order(old self)
+  claim @only_made_loans(old self)
+    and @only_affected(core, old self)
+    and drew_in_order(@accounts, old @accounts)
   claim @accounts[core].is_paused == (old @accounts)[core].is_paused and @bookings == old @bookings
   claim every other, account in @accounts {
     account.borrowed == (old @accounts)[other].borrowed + if other == core { result } else { 0 }
   }
 
   claim result == most or (result < most and @first_donor == @accounts.size)
-  claim (result == 0) == (old self).is_pool_empty()
+  claim (result == 0) == is_pool_empty(old @accounts)
   claim Account.lend.calls.size <= @accounts.size
   claim never panics
   claim terminates
@@ -814,14 +834,6 @@ inline fn Regulator.borrow(edit self, core: Size, most: Booking) -> Accesses {
   drawn
 }
 
-pub spec fn Regulator.is_pool_empty(self) -> Bool {
-  every account in @accounts { account.pooled == 0 }
-}
-
-pub spec fn Regulator.has_no_withdrawals(self) -> Bool {
-  every account in @accounts { not account.has_withdrawn }
-}
-
 // Whether the cores and the line are as they were, apart from pauses and loans out of the pool.
 spec fn Regulator.only_made_loans(self, before: Regulator) -> Bool {
   @has_settings_of(before) and @has_line_of(before) and every core, account in @accounts {
@@ -844,152 +856,9 @@ spec fn Regulator.has_served(self, account: Account, before: Account) -> Bool {
     return account.borrowed == before.borrowed and account.is_paused == before.is_paused
   }
 
-  @has_answered_again(account, before)
-}
-
-// Whether a core has had the fewest whole loans since `before` that take it past its highest
-// count, or else all of the pool. It's paused exactly if that was too little.
-pub spec fn Regulator.has_answered_again(self, account: Account, before: Account) -> Bool {
-  loan = account.borrowed - before.borrowed
-  account.is_paused == (account.limit() <= before.asked_at)
-    and account.limit() <= before.asked_at + @loan_size
-    and loan >= 0
-    and ((loan >= @loan_size and loan % @loan_size == 0) or @is_pool_empty())
-}
-
-// Whether no core has borrowed since `before` while one that's ahead of it is left asking.
-pub spec fn Regulator.passed_no_asking_core(self, before: Regulator) -> Bool {
-  @accounts.size == before.accounts.size and every later, core in @line {
-    every earlier in 0..later {
-      if @accounts[@line[earlier]].is_asking() {
-        @accounts[core].borrowed == before.accounts[core].borrowed
-      }
-    }
-  }
-}
-
-// Whether the core at that place in the line, or one ahead of it, has borrowed since `before`.
-pub spec fn Regulator.lent_up_to(self, place: Int, before: Regulator) -> Bool {
-  place < @line.size and @accounts.size == before.accounts.size and any ahead in 0..=place {
-    @accounts[@line[ahead]].borrowed > before.accounts[@line[ahead]].borrowed
-  }
-}
-
-spec fn Regulator.is_one_loan(self, amount: Int) -> Bool {
-  amount == @loan_size or (amount < @loan_size and @is_pool_empty())
-}
-
-// Whether a core has borrowed what it lacked of its booking `before`, or else emptied the pool.
-spec fn Regulator.has_filled(self, account: Account, before: Account, booking: Booking?) -> Bool {
-  lacked = max((booking else 0) - before.limit(), 0)
-  loan = account.borrowed - before.borrowed
-  not account.is_paused and (loan == lacked or (0 <= loan < lacked and @is_pool_empty()))
+  is_answered(account, before, @loan_size, @accounts)
 }
 
 pub spec fn Account.is_short_of(self, booking: Booking?) -> Bool {
   booking is some(booked) and @limit() < booked
-}
-
-// Whether a core only has less than it booked if the pool is empty, and no two cores that didn't
-// book have both borrowed.
-pub spec fn Regulator.honored(self, bookings: [Booking?]) -> Bool {
-  bookings.size == @accounts.size and every core, account in @accounts {
-    if account.is_short_of(bookings[core]) {
-      @is_pool_empty() and every one, first in @accounts {
-        every other, second in @accounts {
-          if one != other and bookings[one] is none and bookings[other] is none {
-            first.borrowed == 0 or second.borrowed == 0
-          }
-        }
-      }
-    }
-  }
-}
-
-// Whether no core has borrowed behind one that has less than it booked, except a waiting core's one
-// loan.
-pub spec fn Regulator.filled_in_line(self, bookings: [Booking?]) -> Bool {
-  bookings.size == @accounts.size and every later, core in @line {
-    every earlier in 0..later {
-      if @accounts[@line[earlier]].is_short_of(bookings[@line[earlier]]) {
-        @accounts[core].borrowed <= if @accounts[core].is_waiting { @loan_size } else { 0 }
-      }
-    }
-  }
-}
-
-// Whether no donor has lent since `before` while one with a lower number has anything left.
-pub spec fn Regulator.drew_in_order(self, before: Regulator) -> Bool {
-  @accounts.size == before.accounts.size and every donor, account in @accounts {
-    if account.lent > before.accounts[donor].lent {
-      every lower in 0..donor { @accounts[lower].pooled == 0 }
-    }
-  }
-}
-
-// Whether no core that's behind a paused one in the line has borrowed without a booking.
-pub spec fn Regulator.served_in_line(self, bookings: [Booking?]) -> Bool {
-  bookings.size == @accounts.size and every later, core in @line {
-    every earlier in 0..later {
-      if @accounts[@line[earlier]].is_paused and bookings[core] is none {
-        @accounts[core].borrowed == 0
-      }
-    }
-  }
-}
-
-// Whether nothing has changed since `before`, apart from what this core is asking for.
-pub spec fn Regulator.only_changed_request(self, core: Size, before: Regulator) -> Bool {
-  identical(self, Regulator { ..before, accounts: @accounts })
-    and @accounts.size == before.accounts.size
-    and every other, account in @accounts {
-      earlier = before.accounts[other]
-      identical(
-        account,
-        if other == core {
-          Account { ..earlier, asked_at: account.asked_at, has_withdrawn: account.has_withdrawn }
-        } else {
-          earlier
-        },
-      )
-    }
-}
-
-// Whether every other core has the limit that it had before, and is as paused as it was.
-pub spec fn Regulator.only_affected(self, core: Size, before: Regulator) -> Bool {
-  @accounts.size == before.accounts.size and every other, account in @accounts {
-    other == core
-      or (account.limit() == before.accounts[other].limit()
-        and account.is_paused == before.accounts[other].is_paused)
-  }
-}
-
-// Whether what the core has borrowed since `before` is whole loans, or else all of the pool.
-pub spec fn Regulator.got_whole_loans(self, core: Size, before: Regulator) -> Bool {
-  require core < @accounts.size and @accounts.size == before.accounts.size
-
-  (@accounts[core].borrowed - before.accounts[core].borrowed) % @loan_size == 0 or @is_pool_empty()
-}
-
-// Whether a core is only left paused if nothing was donated, or one that's ahead of it has a loan.
-pub spec fn Regulator.served_first_in_line(self) -> Bool {
-  every place, core in @line {
-    if @accounts[core].is_paused and @accounts.any(account => account.pooled + account.lent > 0) {
-      any ahead in 0..place { @accounts[@line[ahead]].borrowed > 0 }
-    }
-  }
-}
-
-pub spec fn Regulator.has_line_of(self, other: Regulator) -> Bool {
-  @line == other.line and @standings == other.standings
-}
-
-pub spec fn Regulator.has_predictions_of(self, other: Regulator) -> Bool {
-  @accounts.size == other.accounts.size
-    and every core, account in @accounts { account.predicted == other.accounts[core].predicted }
-}
-
-pub spec fn Regulator.has_donations_of(self, other: Regulator) -> Bool {
-  @accounts.size == other.accounts.size
-    and every core, account in @accounts { account.donation() == other.accounts[core].donation() }
 }

@@ -1,6 +1,7 @@
 // Rules that take several calls of the regulator to state. Nothing but tests calls these functions.
 import ./bandwidth { Accesses, Account, Booking, Regulator, Verdict }
 import ./line { Standing, is_in_order, is_stable, overdue, rank_of, tied_at }
+import ./loan_terms { borrowed_by, lent_at_or_ahead }
 
 pub type Call =
   | start_period(List<Accesses>)
@@ -181,10 +182,6 @@ spec fn place_of(core: Int, line: [Size]) -> Int {
   line.find_where(each => each == core) else line.size
 }
 
-spec fn borrowed_by(core: Int, accounts: [Account]) -> Int {
-  if 0 <= core < accounts.size { accounts[core].borrowed } else { 0 }
-}
-
 // How many of those ahead of a core haven't borrowed in this period, and so may be overdue next.
 spec fn rivals(core: Int, line: [Size], accounts: [Account]) -> Int {
   claim 0 <= result <= place_of(core, line)
@@ -241,7 +238,7 @@ proof fn is_behind_a_borrower(core: Size, regulator: Regulator) {
   require core < regulator.accounts.size and regulator.accounts[core].borrowed == 0
   require every place, each in regulator.line {
     if each == core {
-      any ahead in 0..=place { regulator.accounts[regulator.line[ahead]].borrowed > 0 }
+      lent_at_or_ahead(place, regulator.line, regulator.accounts, before: [])
     }
   }
 
