@@ -11,10 +11,11 @@ pub module
 part regulator_terms, former_terms
 
 import ./forecast
+import ./lending
 import ./line { Standing }
 import ./loan_terms {
-  drew_in_order, is_answered, is_filled, is_pool_empty, is_whole_or_last, lent_at_or_ahead, loan_to,
-  nobody_is_overtaken,
+  drew_in_order, honors_bookings, is_answered, is_behind_short_booking, is_pool_empty,
+  is_whole_or_last, lent_at_or_ahead, loan_to, nobody_is_overtaken, only_lent_to,
 }
 
 // A number of memory accesses. A processor's performance counters are 48 bits wide.
@@ -40,7 +41,13 @@ pub WrongTotal is Shown {
 // What to do with a core whose counter overflowed. `run` holds how many more accesses it may make.
 pub type Verdict = run(Accesses) | pause
 
-// One core's standing in the current period.
+// A paused core's request for a loan. A core is *asking* while it has one that isn't withdrawn.
+internal data Request {
+  highest_count: Accesses,  // The highest that its overflows gave, in this pause and this period.
+  is_withdrawn: Bool = false,  // It has finished early, and hasn't asked again since.
+}
+
+// What one core has donated, lent and borrowed in the current period, and whether it's paused.
 pub type Account {
   pub readonly budget: Accesses,
   pub readonly is_protected: Bool,
@@ -50,15 +57,8 @@ pub type Account {
   pub readonly borrowed: Accesses = 0,
   pub readonly is_paused: Bool = false,
   pub readonly was_paused: Bool = false,  // Whether it has been paused at any time in this period.
-
-  // Whether it has finished early while it was paused, and hasn't asked for a loan since.
-  internal readonly has_withdrawn: Bool = false,
-
-  // The highest count that its latest request for a loan has to cover.
-  internal readonly asked_at: Accesses = 0,
-
-  donated: Accesses = 0,     // The most that `lent` and `pooled` have added up to.
-  is_waiting: Bool = false,  // Whether it needed a loan, when paused cores were last served.
+  internal readonly request: Request? = none,
+  donated: Accesses = 0,  // The most that `lent` and `pooled` have added up to.
 }
   // A protected core never has its budget lent away, or even offered.
   claim if @is_protected { @lent == 0 and @pooled == 0 and @donated == 0 }
@@ -66,15 +66,24 @@ pub type Account {
   // Only what's donated is lent, and that comes out of the core's own budget.
   claim @lent + @pooled <= @donated <= @budget and @predicted <= @budget
 
+  // A request lasts exactly as long as its pause. Importers see only `is_paused`.
+  claim @is_paused == (@request is not none)
+
   // A paused core has nothing left.
-  claim if @is_paused {
-    @was_paused and @pooled == 0 and @asked_at >= @budget - @lent + @borrowed
+  claim if @request is some(request) {
+    @was_paused and @pooled == 0 and request.highest_count >= @budget - @lent + @borrowed
   }
 
-  claim if @has_withdrawn { @is_paused }
+internal fn Account.is_asking(self) -> Bool {
+  @request is some(request) and not request.is_withdrawn
+}
 
-// Whether the core is paused, and still wants a loan.
-internal fn Account.is_asking(self) -> Bool { @is_paused and not @has_withdrawn }
+internal spec fn Account.has_withdrawn(self) -> Bool {
+  @request is some(request) and request.is_withdrawn
+}
+
+// The count that a paused core's limit has to pass. It's 0 for a core that's running.
+internal fn Account.highest_count(self) -> Accesses { @request?.highest_count else 0 }
 
 // The most that the core has had lent or in the pool at once, in this period.
 pub fn Account.donation(self) -> Int {
@@ -116,26 +125,44 @@ fn Account.next_period(self, count: Accesses, booking: Booking?) -> Account {
   }
 
   donated: Accesses = if @is_protected { 0 } else { @budget - predicted }
+
+  // A new period gives nothing to a core with no budget, so it stays paused until it has a loan.
+  stays_paused = @is_paused and @budget == 0
   Account {
     budget: @budget,
     is_protected: @is_protected,
     predicted,
     pooled: donated,
     donated,
-    is_waiting: @is_paused and @budget == 0,
+    is_paused: stays_paused,
+    was_paused: stays_paused,
+    request: if stays_paused { Request { highest_count: 0 } } else { none },
   }
 }
 
-// Takes up an overflow at or past the limit. A paused core's request is answered afresh, for the
-// highest count of its pause.
-fn Account.ask(edit self, count: Accesses) {
-  @asked_at = if @is_paused { max(@asked_at, count) } else { count }
-  @is_paused = false
-  @has_withdrawn = false
+// Pauses a core that has nothing left, or renews the request of one that's already paused.
+fn Account.pause(edit self, highest_count: Accesses) {
+  proved require @pooled == 0 and highest_count >= @limit()
 
-  // A core that outran its prediction takes back all that's left of its own donation.
-  @pooled = 0
+  @request = Request { highest_count }
+  @is_paused = true
+  @was_paused = true
 }
+
+fn Account.withdraw_request(edit self) {
+  if edit @request is some(request) { request.is_withdrawn = true }
+}
+
+// A core that one of a period's first loans resumed has spent none of that period paused.
+internal fn forget_ended_pauses(edit accounts: [Account]) {
+  claim every core, account in accounts {
+    identical(account, Account { ..(old accounts)[core], was_paused: account.is_paused })
+  }
+
+  for edit account in accounts { account.was_paused = account.is_paused }
+}
+
+fn Account.take_back_donation(edit self) { @pooled = 0 }
 
 // Donates what's left of the core's own budget after `count`, and returns how much that was.
 fn Account.give_up_rest(edit self, count: Accesses) -> Accesses {
@@ -150,11 +177,21 @@ fn Account.give_up_rest(edit self, count: Accesses) -> Accesses {
 }
 
 // Lends what's left of the core's donation, up to `most`, and returns how much that was.
-fn Account.lend(edit self, most: Booking) -> Accesses {
+internal fn Account.lend(edit self, most: Booking) -> Accesses {
   part = min(@pooled, most)
   @pooled -= part
   @lent += part
   part
+}
+
+// Adds a loan to the core's limit, which resumes it if that covers its request.
+internal fn Account.borrow(edit self, loan: Accesses) {
+  if @request is some(request) and @limit() + loan > request.highest_count {
+    @request = none
+    @is_paused = false
+  }
+
+  @borrowed += loan
 }
 
 pub type Regulator {
@@ -174,6 +211,9 @@ pub type Regulator {
 
   // No core before this one has anything in the pool, so loans share one search.
   first_donor: Size = 0,
+
+  // This spares an early finish the work of looking for cores that are asking, if there are none.
+  may_have_requests: Bool = false,
 }
   // The grants always add up exactly to the total.
   claim @accounts.sum(account => account.grant()) == @total
@@ -186,7 +226,7 @@ pub type Regulator {
   claim @first_donor <= @accounts.size
   claim every core in 0..@first_donor { @accounts[core].pooled == 0 }
   claim every account in @accounts {
-    if account.is_asking() { @first_donor == @accounts.size }
+    if account.is_asking() { @first_donor == @accounts.size and @may_have_requests }
   }
 
   // The line always holds every core exactly once.
@@ -299,10 +339,16 @@ pub fn Regulator.start_period(edit self, counts: [Accesses]) {
   }
 
   // A booking only falls short if the pool is empty, and at most one core has borrowed without one.
-  claim @honored(old @bookings)
+  claim honors_bookings(@accounts, old @bookings)
 
-  // Bookings are filled in the new line's order.
-  claim @filled_in_line(old @bookings)
+  // Bookings are filled in the new line's order. Behind one that falls short, only a core that was
+  // paused with no budget has borrowed, and no more than one loan.
+  claim every place, core in @line {
+    had_request = (old @accounts)[core].is_paused and @accounts[core].budget == 0
+    if is_behind_short_booking(place, @line, @accounts, old @bookings) {
+      @accounts[core].borrowed <= if had_request { @loan_size } else { 0 }
+    }
+  }
 
   // A loan that wasn't booked is whole, unless it empties the pool.
   claim every core, account in @accounts {
@@ -385,182 +431,24 @@ pub fn Regulator.start_period(edit self, counts: [Accesses]) {
     account = account.next_period(counts[core], @bookings[core])
   }
 
+  prove every account in @accounts { account.lent == 0 and account.borrowed == 0 }
+  prove @accounts.sum(account => account.grant()) == @total
+  prove @accounts.sum(account => account.budget) == @total
+
   line.reorder(edit @line, edit @spare_line, @standings)
   @first_donor = 0
-
-  @make_opening_loans()
-}
-
-// Makes the loans that are due as a period starts, which uses up the bookings.
-fn Regulator.make_opening_loans(edit self) {
-  proved require every account in @accounts { account.borrowed == 0 and not account.is_paused }
-  proved require every account in @accounts { account.donation() == account.pooled }
-  proved require every account in @accounts {
-    if account.is_waiting { account.budget == 0 and account.asked_at == 0 }
-  }
-
-  claim @only_made_loans(old self) and every booking in @bookings { booking is none }
-  claim nobody_is_overtaken(@line, @accounts, before: [], bookings: old @bookings)
-  claim every place, core in @line {
-    if @accounts[core].is_paused and @has_donation() {
-      lent_at_or_ahead(place, @line, @accounts, before: [])
-    }
-  }
-
-  claim @honored(old @bookings) and @filled_in_line(old @bookings)
-  claim every core, account in @accounts {
-    if (old @bookings)[core] is none { is_whole_or_last(account.borrowed, @loan_size, @accounts) }
-  }
-
-  claim every core, account in @accounts {
-    booked = (old @bookings)[core] else 0
-    if account.is_waiting {
-      account.is_paused == (account.borrowed == 0) and account.borrowed <= max(@loan_size, booked)
-    } else {
-      not account.is_paused and account.borrowed <= max(booked - (old @accounts)[core].limit(), 0)
-    }
-  }
-
-  claim never panics
-  claim terminates
+  @may_have_requests = lending.make_opening_loans(
+    edit @accounts,
+    edit @first_donor,
+    @line,
+    @bookings,
+    @has_bookings,
+    @loan_size,
+  )
 
   if @has_bookings {
-    @serve_first_waiting_core()
-    @fill_bookings()
     @bookings.fill(none)
     @has_bookings = false
-  }
-
-  @serve_waiting_cores()
-}
-
-// One waiting core goes ahead of the bookings, so that they can't keep it paused for ever.
-fn Regulator.serve_first_waiting_core(edit self) {
-  proved require every account in @accounts { account.borrowed == 0 and not account.is_paused }
-  claim @only_made_loans(old self) and @bookings == old @bookings
-  claim every account in @accounts {
-    not account.is_paused
-      and (account.borrowed == 0 or (account.is_waiting and account.borrowed <= @loan_size))
-      and is_whole_or_last(account.borrowed, @loan_size, @accounts)
-  }
-
-  claim every core, account in @accounts {
-    every other, second in @accounts {
-      core == other or account.borrowed == 0 or second.borrowed == 0
-    }
-  }
-
-  claim every later, core in @line {
-    every earlier in 0..later {
-      if @accounts[@line[earlier]].is_waiting { @accounts[core].borrowed == 0 }
-    }
-  }
-
-  claim every place, core in @line {
-    if @accounts[core].is_waiting and not is_pool_empty(old @accounts) {
-      lent_at_or_ahead(place, @line, @accounts, old @accounts)
-    }
-  }
-
-  claim never panics
-  claim terminates
-
-  place = @line.find_where(core => @accounts[core].is_waiting) else return
-  proof line.stands_once(@line, place)
-  _ = @borrow(@line[place], most: @loan_size)
-}
-
-fn Regulator.fill_bookings(edit self) {
-  proved require every account in @accounts { not account.is_paused }
-  claim @only_made_loans(old self) and @bookings == old @bookings
-  claim every core, account in @accounts {
-    not account.is_paused and is_filled(account, (old @accounts)[core], @bookings[core], @accounts)
-  }
-
-  claim every later, core in @line {
-    every earlier in 0..later {
-      if @accounts[@line[earlier]].is_short_of(@bookings[@line[earlier]]) {
-        @accounts[core].borrowed == (old @accounts)[core].borrowed
-      }
-    }
-  }
-
-  claim never panics
-  claim terminates
-
-  for place in 0..@line.size {
-    invariant @only_made_loans(old self) and @bookings == old @bookings
-    invariant every done in 0..place {
-      not @accounts[@line[done]].is_paused
-        and is_filled(
-          @accounts[@line[done]],
-          (old @accounts)[@line[done]],
-          @bookings[@line[done]],
-          @accounts,
-        )
-    }
-
-    invariant every later in place..@line.size {
-      @accounts[@line[later]].borrowed == (old @accounts)[@line[later]].borrowed
-        and not @accounts[@line[later]].is_paused
-    }
-
-    core = @line[place]
-    proof line.stands_once(@line, place)
-    if @bookings[core] is some(booked) and booked > @accounts[core].limit() {
-      _ = @borrow(core, most: booked - @accounts[core].limit())
-    }
-  }
-
-  prove every core in 0..@accounts.size {
-    any place in 0..@line.size { @line[place] == core }
-  }
-}
-
-// A waiting core has already asked for a loan, so it's served as soon as anything is donated. One
-// that has borrowed enough by now is resumed with that alone.
-fn Regulator.serve_waiting_cores(edit self) {
-  proved require every account in @accounts {
-    if account.is_paused { account.has_withdrawn and not account.is_waiting }
-  }
-
-  claim @only_made_loans(old self) and @bookings == old @bookings
-  claim every core, account in @accounts { @has_served(account, (old @accounts)[core]) }
-  claim if is_pool_empty(old @accounts) {
-    every core, account in @accounts { account.borrowed == (old @accounts)[core].borrowed }
-  }
-
-  claim nobody_is_overtaken(@line, @accounts, old @accounts, bookings: [])
-  claim drew_in_order(@accounts, old @accounts)
-  claim every place, core in @line {
-    if @accounts[core].is_asking() and not is_pool_empty(old @accounts) {
-      lent_at_or_ahead(place, @line, @accounts, old @accounts)
-    }
-  }
-
-  claim never panics
-  claim terminates
-
-  for place in 0..@line.size {
-    invariant every done in 0..place {
-      @has_served(@accounts[@line[done]], (old @accounts)[@line[done]])
-    }
-
-    invariant every later in place..@line.size {
-      @accounts[@line[later]].borrowed == (old @accounts)[@line[later]].borrowed
-        and not @accounts[@line[later]].is_asking()
-    }
-
-    core = @line[place]
-    proof line.stands_once(@line, place)
-    if @accounts[core].is_waiting {
-      wanted = @accounts[core].asked_at + 1 - @accounts[core].limit()
-      if wanted > 0 { @borrow_or_pause(core, wanted) }
-    }
-  }
-
-  prove every core in 0..@accounts.size {
-    any place in 0..@line.size { @line[place] == core }
   }
 }
 
@@ -571,7 +459,7 @@ pub fn Regulator.on_overflow(edit self, core: Size, count: Accesses) -> Verdict 
   require core < @accounts.size
 
   spec before = (old @accounts)[core]
-  spec highest = if before.is_paused { max(before.asked_at, count) } else { count }
+  spec highest = if before.is_paused { max(before.highest_count(), count) } else { count }
 
   // A core runs only as far as its limit, and is paused only when nothing is left for it.
   claim (result is :pause) == @accounts[core].is_paused
@@ -583,8 +471,8 @@ pub fn Regulator.on_overflow(edit self, core: Size, count: Accesses) -> Verdict 
 
   // Only a core's own overflow, at or past its limit, renews a request that it withdrew.
   claim every other, account in @accounts {
-    account.has_withdrawn
-      == ((old @accounts)[other].has_withdrawn and (other != core or count < before.limit()))
+    account.has_withdrawn()
+      == ((old @accounts)[other].has_withdrawn() and (other != core or count < before.limit()))
   }
 
   // A core that was already asking stays paused, and no other core loses what it was told that it
@@ -601,15 +489,12 @@ pub fn Regulator.on_overflow(edit self, core: Size, count: Accesses) -> Verdict 
     earlier = (old @accounts)[other]
     account.was_paused == (earlier.was_paused or account.is_paused)
       and if account.is_paused {
-        account.asked_at == if other == core { highest } else { earlier.asked_at }
+        account.highest_count() == if other == core { highest } else { earlier.highest_count() }
       }
   }
 
   // No other core borrows, and no loan is taken back.
-  claim every other, account in @accounts {
-    other == core or account.borrowed == (old @accounts)[other].borrowed
-  }
-
+  claim only_lent_to(core, @accounts, old @accounts)
   claim @accounts[core].borrowed >= (old @accounts)[core].borrowed
 
   // An overflow below the limit changes nothing, and no overflow lowers the core's own limit.
@@ -642,9 +527,16 @@ pub fn Regulator.on_overflow(edit self, core: Size, count: Accesses) -> Verdict 
   claim terminates
 
   if count >= @accounts[core].limit() {
-    @accounts[core].ask(count)
-    wanted = @accounts[core].asked_at + 1 - @accounts[core].limit()
-    if wanted > 0 { @borrow_or_pause(core, wanted) }
+    highest_count = max(@accounts[core].highest_count(), count)
+    @accounts[core].take_back_donation()
+    if @accounts[core].limit() <= highest_count {
+      lending.lend_past(edit @accounts, edit @first_donor, core, highest_count, @loan_size)
+    }
+
+    if @accounts[core].limit() <= highest_count {
+      @accounts[core].pause(highest_count)
+      @may_have_requests = true
+    }
   }
 
   // This is why a verdict's number fits in a counter.
@@ -681,8 +573,8 @@ pub fn Regulator.finish_early(edit self, core: Size, count: Accesses) {
   // A paused core withdraws its own request, and does nothing else.
   claim if before.is_paused { @only_changed_request(core, old self) }
   claim every other, account in @accounts {
-    account.has_withdrawn
-      == if other == core { before.is_paused } else { (old @accounts)[other].has_withdrawn }
+    account.has_withdrawn()
+      == if other == core { before.is_paused } else { (old @accounts)[other].has_withdrawn() }
   }
 
   // Any other donates exactly the rest of its own budget, and no other core donates.
@@ -701,8 +593,8 @@ pub fn Regulator.finish_early(edit self, core: Size, count: Accesses) {
   claim every other, account in @accounts {
     earlier = (old @accounts)[other]
     account.was_paused == earlier.was_paused
-      and account.asked_at == earlier.asked_at
-      and if earlier.is_paused and not account.has_withdrawn {
+      and (if account.is_paused { account.highest_count() == earlier.highest_count() })
+      and if earlier.is_paused and not account.has_withdrawn() {
         is_answered(account, earlier, @loan_size, @accounts)
       } else {
         account.is_paused == earlier.is_paused and account.borrowed == earlier.borrowed
@@ -712,7 +604,7 @@ pub fn Regulator.finish_early(edit self, core: Size, count: Accesses) {
   // A core is only resumed with more than it had, and is only left asking if the pool is empty.
   claim every other, account in @accounts {
     earlier = (old @accounts)[other]
-    if earlier.is_paused and not account.has_withdrawn {
+    if earlier.is_paused and not account.has_withdrawn() {
       if account.is_paused { is_pool_empty(@accounts) } else { account.limit() > earlier.limit() }
     }
   }
@@ -732,133 +624,25 @@ pub fn Regulator.finish_early(edit self, core: Size, count: Accesses) {
 
   // A paused core has already reached its limit, whatever the count says.
   if @accounts[core].is_paused {
-    @accounts[core].has_withdrawn = true
+    @accounts[core].withdraw_request()
     return
   }
 
   if @accounts[core].give_up_rest(count) == 0 { return }
 
-  // No core is left asking before the search for donors has run out.
-  may_have_requests = @first_donor == @accounts.size
   @first_donor = min(@first_donor, core)
-  if not may_have_requests { return }
-
-  for edit account in @accounts {
-    account.is_waiting = account.is_asking()
-    account.is_paused = account.has_withdrawn
+  if @may_have_requests {
+    @may_have_requests =
+      lending.serve_requests(edit @accounts, edit @first_donor, @line, @loan_size)
   }
-
-  @serve_waiting_cores()
-}
-
-// Gives a core the fewest loans that cover `wanted`. If the pool has less than that, the core gets
-// all of it and is paused. A call here would add half to the cost of an overflow, so it's inline.
-inline fn Regulator.borrow_or_pause(edit self, core: Size, wanted: Size) {
-  proved require core < @accounts.size and 0 < wanted <= 1 << 48 and not @accounts[core].is_paused
-  proved require wanted == @accounts[core].asked_at + 1 - @accounts[core].limit()
-
-  spec had = (old @accounts)[core].borrowed
-
-  claim @only_made_loans(old self) and @only_affected(core, old self)
-  claim drew_in_order(@accounts, old @accounts)
-    and is_whole_or_last(loan_to(core, @accounts, old @accounts), @loan_size, @accounts)
-    and @bookings == old @bookings
-  claim every other, account in @accounts {
-    other == core or account.borrowed == (old @accounts)[other].borrowed
-  }
-
-  claim had <= @accounts[core].borrowed < had + wanted + @loan_size
-  claim @accounts[core].is_paused == (@accounts[core].borrowed < had + wanted)
-  claim if wanted <= @loan_size { @accounts[core].borrowed <= had + @loan_size }
-  claim if is_pool_empty(old @accounts) { @accounts[core].borrowed == had }
-  claim @accounts[core].borrowed >= had + @loan_size or is_pool_empty(@accounts)
-  claim Account.lend.calls.size <= @accounts.size
-  claim never panics
-  claim terminates
-
-  // More than one loan is only wanted if a slow interrupt let the core run past its limit. The
-  // usual case needs no division.
-  in_whole_loans = if wanted <= @loan_size { @loan_size } else { wanted.round_up(@loan_size) }
-
-  if @borrow(core, most: in_whole_loans) < wanted {
-    @accounts[core].was_paused = true
-    @accounts[core].is_paused = true
-  }
-}
-
-// Lends a core `most`, or all of the pool if that's less, and returns how much that was.
-inline fn Regulator.borrow(edit self, core: Size, most: Booking) -> Accesses {
-  proved require core < @accounts.size and most > 0 and not @accounts[core].is_paused
-
-  claim @only_made_loans(old self)
-    and @only_affected(core, old self)
-    and drew_in_order(@accounts, old @accounts)
-  claim @accounts[core].is_paused == (old @accounts)[core].is_paused and @bookings == old @bookings
-  claim every other, account in @accounts {
-    account.borrowed == (old @accounts)[other].borrowed + if other == core { result } else { 0 }
-  }
-
-  claim result == most or (result < most and @first_donor == @accounts.size)
-  claim (result == 0) == is_pool_empty(old @accounts)
-  claim Account.lend.calls.size <= @accounts.size
-  claim never panics
-  claim terminates
-
-  var drawn = 0
-  while drawn < most and @first_donor < @accounts.size {
-    // What's been drawn counts as lent, but is in no core's grant until the loop ends.
-    invariant @accounts.sum(account => account.lent)
-      == (old @accounts).sum(account => account.lent) + drawn
-    invariant @accounts.sum(account => account.grant()) + drawn == @total
-
-    // Accesses only move from pooled to lent. Donors before `first_donor` have none left, and those
-    // after it haven't been drawn on.
-    invariant every donor, account in @accounts {
-      before = (old @accounts)[donor]
-      identical(account, Account { ..before, pooled: account.pooled, lent: account.lent })
-        and account.pooled + account.lent == before.pooled + before.lent
-        and account.lent >= before.lent
-        and (if donor < @first_donor { account.pooled == 0 })
-        and (if donor > @first_donor { account.lent == before.lent })
-    }
-
-    invariant Account.lend.calls.size
-      <= @first_donor + Int(drawn == most and @first_donor < @accounts.size)
-    decreases (@accounts.size - @first_donor, most - drawn)
-
-    drawn += @accounts[@first_donor].lend(most: most - drawn)
-    if @accounts[@first_donor].pooled == 0 { @first_donor += 1 }
-  }
-
-  @accounts[core].borrowed += drawn
-  drawn
-}
-
-// Whether the cores and the line are as they were, apart from pauses and loans out of the pool.
-spec fn Regulator.only_made_loans(self, before: Regulator) -> Bool {
-  @has_settings_of(before) and @has_line_of(before) and every core, account in @accounts {
-    earlier = before.accounts[core]
-    account.predicted == earlier.predicted
-      and account.is_waiting == earlier.is_waiting
-      and account.has_withdrawn == earlier.has_withdrawn
-      and account.was_paused == (earlier.was_paused or account.is_paused)
-      and account.asked_at == earlier.asked_at
-      and account.donated == earlier.donated
-      and account.pooled + account.lent == earlier.pooled + earlier.lent
-      and account.pooled <= earlier.pooled
-  }
-}
-
-// Whether a waiting core that had nothing left `before` has been answered, and any other core is as
-// it was.
-spec fn Regulator.has_served(self, account: Account, before: Account) -> Bool {
-  if not account.is_waiting or before.limit() > before.asked_at {
-    return account.borrowed == before.borrowed and account.is_paused == before.is_paused
-  }
-
-  is_answered(account, before, @loan_size, @accounts)
 }
 
 pub spec fn Account.is_short_of(self, booking: Booking?) -> Bool {
   booking is some(booked) and @limit() < booked
+}
+
+internal spec fn Account.has_only_lent_since(self, before: Account) -> Bool {
+  identical(self, Account { ..before, pooled: @pooled, lent: @lent })
+    and @pooled + @lent == before.pooled + before.lent
+    and @lent >= before.lent
 }

@@ -36,3 +36,15 @@ pub spec fn Regulator.served_first_in_line(self) -> Bool {
     }
   }
 }
+
+pub spec fn Regulator.filled_in_line(self, bookings: [Booking?]) -> Bool {
+  bookings.size == @accounts.size and every place, core in @line {
+    if is_behind_short_booking(place, @line, @accounts, bookings) {
+      @accounts[core].borrowed <= if @accounts[core].budget == 0 { @loan_size } else { 0 }
+    }
+  }
+}
+
+pub spec fn Regulator.honored(self, bookings: [Booking?]) -> Bool {
+  honors_bookings(@accounts, bookings)
+}

@@ -66,7 +66,7 @@ pub fn highest_count_in_pause(
   var highest = count
   for (other, event) in events {
     invariant if regulator.accounts[core].is_paused {
-      regulator.accounts[core].asked_at >= highest
+      regulator.accounts[core].highest_count() >= highest
     } else {
       regulator.accounts[core].limit() > highest
     }
@@ -94,7 +94,7 @@ pub fn finish_while_paused(
 
   regulator.finish_early(core, count)
   for (other, event) in events {
-    invariant regulator.accounts[core].has_withdrawn
+    invariant regulator.accounts[core].has_withdrawn()
 
     if other == core and event is :overflow(later) and later >= regulator.accounts[core].limit() {
       break
@@ -134,7 +134,7 @@ pub fn periods_passed_over(edit regulator: Regulator, core: Size, calls: [Call])
       regulator.accounts[core].borrowed == 0
         and missed + place_of(core, regulator.line) < 2 * cores
         and not regulator.has_donation()
-        and not regulator.accounts[core].has_withdrawn
+        and not regulator.accounts[core].has_withdrawn()
     }
 
     spec before = regulator
