@@ -3,7 +3,8 @@
 //
 // These functions take the regulator's fields, and not the regulator, because they run while a core
 // is asking beside a pool that has something in it. A Regulator's claims rule that out.
-import ./bandwidth { Accesses, Account, Booking, LoanSize, forget_ended_pauses }
+import ./account { Account, forget_ended_pauses }
+import ./bandwidth { Accesses, Booking, LoanSize }
 import ./line { stands_once }
 import ./loan_terms {
   can_lend_from, drew_in_order, are_opening_loans_fair, is_answered, is_asking,

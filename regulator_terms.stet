@@ -40,10 +40,11 @@ pub spec fn Regulator.only_changed_request(self, core: Size, before: Regulator) 
     and @accounts.size == before.accounts.size
     and every other, account in @accounts {
       earlier = before.accounts[other]
-      identical(
-        account,
-        if other == core { Account { ..earlier, request: account.request } } else { earlier },
-      )
+      if other == core {
+        account.has_only_changed_request_since(earlier)
+      } else {
+        identical(account, earlier)
+      }
     }
 }
 
