@@ -1,5 +1,6 @@
-// The regulators and scenarios that several files of tests start from.
+// The regulators, scenarios and players that several files of tests start from.
 import ./bandwidth { Accesses, LoanSize, Regulator, Reservation }
+import ./playback { Player }
 import ./simulation { Core, Interval, Playback, Rate, Scenario }
 
 // `protected` holds the numbers of the protected cores.
@@ -34,4 +35,9 @@ pub fn short_budget() -> Scenario {
   ]
 
   scenario_of(cores, bus_capacity: 100)
+}
+
+// Alone, its frames would take 10 and 3 microseconds in turn.
+pub fn new_player() -> Player {
+  Player.new(Playback { rate: 10, frame_interval: 20us, frame_sizes: [100, 25] }, capacity: 50)
 }

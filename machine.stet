@@ -4,6 +4,9 @@
 // accesses in the order of the regulator's line. The shares only change when a counter overflows, a
 // period ends, or a frame arrives or finishes, so the machine jumps straight from one such event to
 // the next.
+
+part playback_booking
+
 import ./bandwidth { Accesses, Account, Booking, Regulator, Reservation }
 import ./bus { Rate, Speed, fractions_per_access }
 import ./playback { Player }
@@ -170,14 +173,6 @@ pub spec fn Machine.is_between_periods(self) -> Bool {
   }
 }
 
-// Whether each core has kept what it's promised for the period from now to `end`.
-pub spec fn Machine.is_booked_until(self, end: Int) -> Bool {
-  every core, cpu in @cpus {
-    account = @regulator.accounts[core]
-    min(account.limit(), account.predicted) >= cpu.promised(account.budget, @now, end)
-  }
-}
-
 // Whether the cores have made no more accesses than that many periods granted them.
 pub spec fn Machine.is_within_grants(self, periods: Int) -> Bool {
   @cpus.sum(cpu => cpu.totals.accesses) <= periods * @regulator.total and every core, cpu in @cpus {
@@ -196,7 +191,7 @@ pub fn Machine.new(scenario: Scenario, policy: Policy) -> Machine {
     result.is_set_up_for(scenario, policy)
       and result.now == 0
       and result.is_between_periods()
-      and result.is_booked_until(scenario.period.micros())
+      and result.keeps_promises_until(scenario.period.micros())
       and result.is_within_grants(periods: 0)
   }
 
@@ -257,8 +252,8 @@ pub fn Machine.run_period(edit self, end: Int, book_until: Int?) {
   }
 
   // Playback that booked lends only what it can't use, in a period in which it has work.
-  claim if book_until is some(next_end) { @is_booked_until(next_end) }
-  claim if (old self).is_booked_until(end) {
+  claim if book_until is some(next_end) { @keeps_promises_until(next_end) }
+  claim if (old self).keeps_promises_until(end) {
     every core, before in old @cpus {
       budget = @regulator.accounts[core].budget
       @cpus[core].totals.lent - before.totals.lent
@@ -315,56 +310,6 @@ pub fn Machine.run_period(edit self, end: Int, book_until: Int?) {
   proof accesses_add_up(@cpus, old @cpus, @regulator.accounts)
   if book_until is some(next_end) { book_playback(edit @regulator, @cpus, end, next_end) }
   @regulator.start_period(@counts)
-}
-
-// Whether the core has an unfinished frame, counting those that arrive before `end`.
-spec fn Cpu.has_work_before(self, end: Int) -> Bool {
-  @work is :playback(player) and player.arrives_at < end
-}
-
-// Under booking, playback with work is promised its budget, or all that its rate can use if that's
-// less.
-spec fn Cpu.promised(self, budget: Int, start: Int, end: Int) -> Int {
-  :playback(player) = @work else return 0
-  if @has_work_before(end) { min(budget, player.playback.rate * (end - start)) } else { 0 }
-}
-
-// Only playback books. It books at least what it's promised if it has work, and otherwise 0.
-spec fn Cpu.may_book(self, booking: Booking?, budget: Int, start: Int, end: Int) -> Bool {
-  booked = booking else return @work is not :playback(_)
-  @work is :playback(_)
-    and if @has_work_before(end) { booked >= @promised(budget, start, end) } else { booked == 0 }
-}
-
-fn book_playback(edit regulator: Regulator, cpus: [Cpu], start: Int, end: Int) {
-  proved require cpus.size == regulator.accounts.size
-  proved require every booking in regulator.bookings { booking is none }
-  claim regulator.has_settings_of(old regulator)
-    and identical(regulator.accounts, old regulator.accounts)
-  claim every core, cpu in cpus {
-    cpu.may_book(regulator.bookings[core], regulator.accounts[core].budget, start, end)
-  }
-
-  var over_budgets: i128 = 0  // One booking alone can nearly fill an Int.
-  for core, cpu in cpus {
-    :playback(player) = cpu.work else continue
-    budget = regulator.accounts[core].budget
-    booked = player.booking(start, end, budget)
-    regulator.book(core, booked)
-    over_budgets += max(booked - budget, 0)
-  }
-
-  // Slow playback makes room for that, and no more, since renders could borrow the rest and crowd
-  // the bus.
-  for core, cpu in cpus {
-    :playback(player) = cpu.work else continue
-    if regulator.bookings[core] is some(booked) and not regulator.accounts[core].is_protected {
-      unusable = max(booked - player.usable(start, end), 0)
-      given_up = Int(min(over_budgets, unusable))
-      regulator.book(core, booked - given_up)
-      over_budgets -= given_up
-    }
-  }
 }
 
 proof fn accesses_add_up(cpus: [Cpu], before: [Cpu], accounts: [Account]) {

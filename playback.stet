@@ -73,18 +73,11 @@ pub fn Player.advance(edit self, accesses: Accesses, now: Int) {
 // The most accesses that it can make from `start` to `end`.
 pub fn Player.usable(self, start: Int, end: Int) -> Booking { @playback.rate * (end - start) }
 
-// What to book for the period from `start` to `end`, on a core that has this budget, unless other
-// playback needs some of that.
-pub fn Player.booking(self, start: Int, end: Int, budget: Accesses) -> Booking {
-  // Playback asks for its whole budget while it has work, and none of it otherwise.
-  claim if @arrives_at < end { result >= budget } else { result == 0 }
-
-  if @arrives_at >= end { return 0 }
-  max(Int(min(@work_before(end), @usable(start, end))), budget)
-}
+// Whether it has an unfinished frame, counting those that arrive before `end`.
+pub fn Player.has_work_before(self, end: Int) -> Bool { @arrives_at < end }
 
 // What the unfinished frames that arrive before `end` still need, given that there is one.
-fn Player.work_before(self, end: Int) -> i128 {
+pub fn Player.work_before(self, end: Int) -> i128 {
   arrived = end.ceil_div(@playback.frame_interval.micros())
   @size_of_first(arrived) - @size_of_first(@finished + 1) + @accesses_left
 }

@@ -75,7 +75,7 @@ pub fn run(scenario: Scenario, policy: Policy, time: RunTime) -> List<CoreReport
   // that's less.
   claim before Machine.run_period(current, _, _) {
     if policy is :booking {
-      current.is_booked_until(current.now + scenario.period.micros())
+      current.keeps_promises_until(current.now + scenario.period.micros())
     }
   }
 
@@ -92,7 +92,7 @@ pub fn run(scenario: Scenario, policy: Policy, time: RunTime) -> List<CoreReport
       invariant done <= periods and simulated.now == min(done * scenario.period.micros(), end)
       invariant simulated.is_within_grants(done)
       invariant if policy is :booking and simulated.now < end {
-        simulated.is_booked_until(simulated.now + scenario.period.micros())
+        simulated.keeps_promises_until(simulated.now + scenario.period.micros())
       }
 
       // A period that the run's end cuts short is booked as a whole one.
