@@ -44,6 +44,34 @@ spec fn Cpu.has_counted_since(self, before: Cpu) -> Bool {
     and @totals.lent == before.totals.lent
 }
 
+// Whether the totals took in the account's loans since `before`, and no accesses.
+spec fn Cpu.has_added_loans(self, before: Cpu, account: Account) -> Bool {
+  @count == before.count
+    and @is_paused == before.is_paused
+    and @totals.accesses == before.totals.accesses
+    and @totals.borrowed == before.totals.borrowed + account.borrowed
+    and @totals.lent == before.totals.lent + account.lent
+}
+
+// Whether a core's totals show that it kept the rules, in the period that it began as `before` and
+// with `account`. Its account for the next period is `next`.
+spec fn Cpu.kept_rules(
+  self,
+  before: Cpu,
+  account: Account,
+  next: Account,
+  is_booking: Bool,
+) -> Bool {
+  made = @totals.accesses - before.totals.accesses
+  lent = @totals.lent - before.totals.lent
+  grant = account.budget - lent + (@totals.borrowed - before.totals.borrowed)
+
+  0 <= lent <= account.budget - account.predicted
+    and 0 <= made <= grant
+    and (if @is_paused { made == grant and next.limit() >= account.budget })
+    and ((is_booking and @work is :playback(_)) or next.limit() >= min(made, account.budget))
+}
+
 fn Cpu.new(task: Task, capacity: Rate) -> Cpu {
   work: Work = match task {
     :idle => :idle
@@ -214,25 +242,6 @@ pub fn Machine.run_unregulated(edit self, end: Int) {
   while @now < end { @run_to_next_event(end) }
 }
 
-// Whether a core's totals show that it kept the rules, in the period that it began as `before` and
-// with `account`. Its account for the next period is `next`.
-spec fn Cpu.kept_rules(
-  self,
-  before: Cpu,
-  account: Account,
-  next: Account,
-  is_booking: Bool,
-) -> Bool {
-  made = @totals.accesses - before.totals.accesses
-  lent = @totals.lent - before.totals.lent
-  grant = account.budget - lent + (@totals.borrowed - before.totals.borrowed)
-
-  0 <= lent <= account.budget - account.predicted
-    and 0 <= made <= grant
-    and (if @is_paused { made == grant and next.limit() >= account.budget })
-    and ((is_booking and @work is :playback(_)) or next.limit() >= min(made, account.budget))
-}
-
 // Runs until `end`, and starts the next period. Given `book_until`, playback books that period
 // first.
 pub fn Machine.run_period(edit self, end: Int, book_until: Int?) {
@@ -265,6 +274,19 @@ pub fn Machine.run_period(edit self, end: Int, book_until: Int?) {
   claim @cpus.sum(cpu => cpu.totals.accesses)
     <= (old @cpus).sum(cpu => cpu.totals.accesses) + @regulator.total
 
+  @set_counters()
+  @run_regulated(end)
+  @record_period()
+  proof accesses_add_up(@cpus, old @cpus, @regulator.accounts)
+  if book_until is some(next_end) { book_playback(edit @regulator, @cpus, end, next_end) }
+  @regulator.start_period(@counts)
+}
+
+fn Machine.set_counters(edit self) {
+  proved require @is_between_periods()
+  claim identical(@regulator, old @regulator) and @now == old @now and @obeys_regulator()
+  claim every core, cpu in @cpus { cpu.count == 0 and cpu.totals == (old @cpus)[core].totals }
+
   for core, edit cpu in @cpus {
     invariant every other, each in @cpus { each.totals == (old @cpus)[other].totals }
     invariant every other in 0..core {
@@ -275,27 +297,36 @@ pub fn Machine.run_period(edit self, end: Int, book_until: Int?) {
     cpu.limit = @regulator.accounts[core].limit()
     cpu.is_paused = @regulator.accounts[core].is_paused
   }
+}
 
-  spec started = @cpus
+fn Machine.run_regulated(edit self, end: Int) {
+  proved require @now <= end and @obeys_regulator()
+  claim @now == end and @obeys_regulator()
+  claim @regulator.has_settings_of(old @regulator) and @regulator.has_predictions_of(old @regulator)
+  claim every core, cpu in @cpus { cpu.has_counted_since((old @cpus)[core]) }
+
   while @now < end {
     invariant @now <= end and @obeys_regulator()
     invariant @regulator.has_settings_of(old @regulator)
     invariant @regulator.has_predictions_of(old @regulator)
-    invariant every core, cpu in @cpus { cpu.has_counted_since(started[core]) }
+    invariant every core, cpu in @cpus { cpu.has_counted_since((old @cpus)[core]) }
 
     @run_to_next_event(end)
   }
+}
 
-  spec ended = @cpus
+// Reads each counter, and adds the period's loans to the totals before the next one clears them.
+fn Machine.record_period(edit self) {
+  claim identical(@regulator, old @regulator) and @now == old @now
+  claim every core, cpu in @cpus {
+    @counts[core] == cpu.count and cpu.has_added_loans((old @cpus)[core], @regulator.accounts[core])
+  }
+
   for core, edit cpu in @cpus {
-    invariant every other in core..@cpus.size { identical(@cpus[other], ended[other]) }
+    invariant every other in core..@cpus.size { identical(@cpus[other], (old @cpus)[other]) }
     invariant every other in 0..core {
-      @counts[other] == ended[other].count
-        and @cpus[other].is_paused == ended[other].is_paused
-        and @cpus[other].totals.accesses == ended[other].totals.accesses
-        and @cpus[other].totals.borrowed
-          == ended[other].totals.borrowed + @regulator.accounts[other].borrowed
-        and @cpus[other].totals.lent == ended[other].totals.lent + @regulator.accounts[other].lent
+      @counts[other] == @cpus[other].count
+        and @cpus[other].has_added_loans((old @cpus)[other], @regulator.accounts[other])
     }
 
     invariant @cpus.sum(each => each.totals.borrowed) - @cpus.sum(each => each.totals.lent)
@@ -306,22 +337,6 @@ pub fn Machine.run_period(edit self, end: Int, book_until: Int?) {
     cpu.totals.borrowed += @regulator.accounts[core].borrowed
     cpu.totals.lent += @regulator.accounts[core].lent
   }
-
-  proof accesses_add_up(@cpus, old @cpus, @regulator.accounts)
-  if book_until is some(next_end) { book_playback(edit @regulator, @cpus, end, next_end) }
-  @regulator.start_period(@counts)
-}
-
-proof fn accesses_add_up(cpus: [Cpu], before: [Cpu], accounts: [Account]) {
-  require cpus.size == accounts.size and before.size == accounts.size
-  require every core, cpu in cpus {
-    cpu.totals.accesses <= before[core].totals.accesses + accounts[core].grant()
-  }
-
-  claim cpus.sum(cpu => cpu.totals.accesses)
-    <= before.sum(cpu => cpu.totals.accesses) + accounts.sum(account => account.grant())
-
-  if cpus.size > 0 { accesses_add_up(cpus[1..], before[1..], accounts[1..]) }
 }
 
 fn Machine.run_to_next_event(edit self, end: Int) {
@@ -391,4 +406,16 @@ pub fn Machine.reports(self) -> List<CoreReport> {
     :playback(player) = cpu.work else return cpu.totals
     CoreReport { ..cpu.totals, frames: player.report(@now) }
   })
+}
+
+proof fn accesses_add_up(cpus: [Cpu], before: [Cpu], accounts: [Account]) {
+  require cpus.size == accounts.size and before.size == accounts.size
+  require every core, cpu in cpus {
+    cpu.totals.accesses <= before[core].totals.accesses + accounts[core].grant()
+  }
+
+  claim cpus.sum(cpu => cpu.totals.accesses)
+    <= before.sum(cpu => cpu.totals.accesses) + accounts.sum(account => account.grant())
+
+  if cpus.size > 0 { accesses_add_up(cpus[1..], before[1..], accounts[1..]) }
 }
