@@ -3,16 +3,13 @@ import ./bandwidth { Accesses, Account, Booking, Regulator, Verdict }
 import ./line { Standing, is_in_order, is_stable, overdue, rank_of, tied_at }
 import ./loan_terms { borrowed_by, lent_at_or_ahead }
 
-pub type Call =
-  | start_period(List<Accesses>)
-  | on_overflow(Size, Accesses)
-  | book(Size, Booking)
-  | finish_early(Size, Accesses)
-
 // What a core can do within a period, at some count.
 pub type Event = overflow(Accesses) | finish(Accesses)
 
-fn report(edit regulator: Regulator, core: Size, event: Event) {
+// Any call of the regulator. A Size is a core's number.
+pub type Call = start_period(List<Accesses>) | book(Size, Booking) | event(Size, Event)
+
+fn deliver(edit regulator: Regulator, core: Size, event: Event) {
   match event {
     :overflow(count) => _ = regulator.on_overflow(core, count)
     :finish(count) => regulator.finish_early(core, count)
@@ -43,7 +40,7 @@ pub fn verdict_after_booking(
       not regulator.accounts[core].is_paused and regulator.accounts[core].limit() >= promised
     }
 
-    report(edit regulator, other, event)
+    deliver(edit regulator, other, event)
   }
 
   regulator.on_overflow(core, count)
@@ -72,7 +69,7 @@ pub fn highest_count_in_pause(
     }
 
     if not regulator.accounts[core].is_paused { break }
-    report(edit regulator, other, event)
+    deliver(edit regulator, other, event)
     if other == core and event is :overflow(later) { highest = max(highest, later) }
   }
 
@@ -100,7 +97,7 @@ pub fn finish_while_paused(
       break
     }
 
-    report(edit regulator, other, event)
+    deliver(edit regulator, other, event)
   }
 }
 
@@ -141,14 +138,10 @@ pub fn periods_passed_over(edit regulator: Regulator, core: Size, calls: [Call])
     had = regulator.accounts[core].borrowed
     match call {
       :book(other, accesses) => regulator.book(other, accesses)
-      :on_overflow(other, count) => {
-        _ = regulator.on_overflow(other, count)
+      :event(other, event) => {
+        deliver(edit regulator, other, event)
         if regulator.accounts[core].borrowed > had { break }
-      }
-      :finish_early(other, count) => {
-        regulator.finish_early(other, count)
-        if regulator.accounts[core].borrowed > had { break }
-        if other == core { awaits_donation = false }
+        if other == core and event is :finish(_) { awaits_donation = false }
         proof borrowing_only_helps(core, regulator.line, regulator.accounts, before.accounts)
       }
       :start_period(counts) => {

@@ -6,7 +6,7 @@ test "when the pool holds one loan, each paused core waits a period for each tha
   // The donor is idle in every other period, so only half of them have a donation.
   var calls = List<Call>()
   for period in 0..20 {
-    for core in 1..6 { calls.push(:on_overflow(core, 20)) }
+    for core in 1..6 { calls.push(:event(core, :overflow(20))) }
     calls.push(:start_period([if period % 2 == 0 { 0 } else { 20 }, 0, 0, 0, 0, 0]))
   }
 
@@ -21,7 +21,7 @@ test "a core that books the whole pool in every period can't keep the paused cor
 
   var calls = List<Call>()
   for _ in 0..10 {
-    for core in 2..5 { calls.push(:on_overflow(core, 21)) }
+    for core in 2..5 { calls.push(:event(core, :overflow(21))) }
     calls.extend([:book(0, 0), :book(1, 1000), :start_period([0, 1, 0, 0, 0])])
   }
 
@@ -39,8 +39,8 @@ test "paused cores take turns when the only donations come from finishing early"
   var calls = List<Call>()
   for _ in 0..10 {
     calls.extend([:book(0, 20), :start_period([15, 1, 0, 0, 0])])
-    for core in 1..5 { calls.push(:on_overflow(core, count)) }
-    calls.push(:finish_early(0, 15))
+    for core in 1..5 { calls.push(:event(core, :overflow(count))) }
+    calls.push(:event(0, :finish(15)))
   }
 
   core = each(2..5)
@@ -56,7 +56,7 @@ test "a core with a large tally waits until it's overdue" {
 
   var calls = List<Call>()
   for _ in 0..10 {
-    calls.extend([:on_overflow(2, 1), :book(0, 99), :start_period([0, 0, 1])])
+    calls.extend([:event(2, :overflow(1)), :book(0, 99), :start_period([0, 0, 1])])
   }
 
   expect regulator.on_overflow(1, 50) == :pause
@@ -68,10 +68,10 @@ test "periods in which a core withdraws don't count toward its wait" {
   var regulator = regulator_of([60, 0], loan_size: 10)
   var calls = List<Call>()
   for _ in 0..10 {
-    calls.extend([:finish_early(1, 0), :finish_early(0, 59), :start_period([59, 0])])
+    calls.extend([:event(1, :finish(0)), :event(0, :finish(59)), :start_period([59, 0])])
   }
 
-  calls.push(:finish_early(0, 59))
+  calls.push(:event(0, :finish(59)))
 
   expect regulator.on_overflow(1, 0) == :pause
   expect periods_passed_over(edit regulator, 1, calls) == 0
