@@ -1,10 +1,10 @@
-// Times the regulator's two handlers alone, and then whole simulations.
+// Times the regulator's four calls alone, and then whole simulations.
 import bandwidth { Accesses, Regulator, Reservation }
 import random
 import bandwidth/simulation { Core, Playback, Policy, RunTime, Scenario }
 
 // Half of the cores are idle, and the others borrow until they're paused.
-fn time_handlers(cores: Size, periods: Size) {
+fn time_overflows(cores: Size, periods: Size) {
   reservations = List.filled(cores, Reservation { budget: 50_000 })
   var regulator = Regulator.new(cores * 50_000, reservations, loan_size: 10_000)
   var counts = List.filled(cores, Accesses(0)), overflows = 0
@@ -116,8 +116,8 @@ fn time_simulation(core_count: Size, policy: Policy, time: RunTime) {
 }
 
 fn main() {
-  time_handlers(4, periods: 10_000_000)
-  time_handlers(4096, periods: 10_000)
+  time_overflows(4, periods: 10_000_000)
+  time_overflows(4096, periods: 10_000)
   time_shuffled_line(256, periods: 10_000)
   time_shuffled_line(4096, periods: 1000)
   time_shuffled_line(65_536, periods: 50)
