@@ -280,6 +280,11 @@ pub fn Regulator.start_period(edit self, counts: [Accesses]) {
     account = account.next_period(counts[core], @bookings[core])
   }
 
+  // Without this step, the claim about standings needs the prover's longer search.
+  prove every core, before in old @accounts {
+    @standings[core] == (old @standings)[core].next(before, had_donation, @accounts.size)
+  }
+
   prove every account in @accounts { account.lent == 0 and account.borrowed == 0 }
   prove @accounts.sum(account => account.grant()) == @total
   prove @accounts.sum(account => account.budget) == @total
@@ -378,13 +383,12 @@ pub fn Regulator.on_overflow(edit self, core: Size, count: Accesses) -> Verdict 
   if count >= @accounts[core].limit() {
     highest_count = max(@accounts[core].highest_count(), count)
     @accounts[core].take_back_donation()
-    if @accounts[core].limit() <= highest_count {
-      lending.lend_past(edit @accounts, edit @first_donor, core, highest_count, @loan_size)
-    }
-
-    if @accounts[core].limit() <= highest_count {
+    is_covered = @accounts[core].limit() > highest_count
+      or lending.lend_past(edit @accounts, edit @first_donor, core, highest_count, @loan_size)
+    if not is_covered {
       @accounts[core].pause(highest_count)
       @may_have_requests = true
+      return :pause
     }
   }
 

@@ -3,7 +3,7 @@
 //
 // These functions take the regulator's fields, and not the regulator, because they run while a core
 // is asking beside a pool that has something in it. A Regulator's claims rule that out.
-import ./account { Account, forget_ended_pauses }
+import ./account { Account, Request, forget_ended_pauses }
 import ./bandwidth { Accesses, Booking, LoanSize }
 import ./line { stands_once }
 import ./loan_terms {
@@ -125,11 +125,11 @@ pub fn serve_requests(
     }
 
     proof stands_once(line, place)
-    if accounts[core].is_asking() {
-      lend_past(edit accounts, edit first_donor, core, accounts[core].highest_count(), loan_size)
-
-      // Then the pool is empty, so there's nothing for those behind it.
-      if accounts[core].is_paused { return true }
+    if accounts[core].request is some(Request { highest_count, is_withdrawn: false }) {
+      // If this empties the pool, there's nothing for the cores behind it.
+      if not lend_past(edit accounts, edit first_donor, core, highest_count, loan_size) {
+        return true
+      }
     }
   }
 
@@ -169,7 +169,13 @@ fn serve_first_request(
   for place, core in line {
     if accounts[core].is_asking() {
       proof stands_once(line, place)
-      lend_past(edit accounts, edit first_donor, core, accounts[core].highest_count(), loan_size)
+      _ = lend_past(
+        edit accounts,
+        edit first_donor,
+        core,
+        accounts[core].highest_count(),
+        loan_size,
+      )
       return
     }
   }
@@ -208,7 +214,7 @@ fn fill_bookings(
 
     proof stands_once(line, place)
     if bookings[core] is some(booked) and booked > accounts[core].limit() {
-      lend_up_to(edit accounts, edit first_donor, core, most: booked - accounts[core].limit())
+      _ = lend_up_to(edit accounts, edit first_donor, core, most: booked - accounts[core].limit())
     }
   }
 
@@ -218,14 +224,15 @@ fn fill_bookings(
 }
 
 // Lends a core the fewest whole loans that take its limit past `count`, or all of the pool if
-// that's less. A call here would add half to the cost of an overflow, so it's inline.
+// that's less, and returns whether that was enough. A call here would add half to the cost of an
+// overflow, so it's inline.
 pub inline fn lend_past(
   edit accounts: [Account],
   edit first_donor: Size,
   core: Size,
   count: Accesses,
   loan_size: LoanSize,
-) {
+) -> Bool {
   proved require can_lend_from(first_donor, accounts)
   proved require core < accounts.size and accounts[core].limit() <= count
 
@@ -234,33 +241,47 @@ pub inline fn lend_past(
   claim is_whole_or_last(loan_to(core, accounts, old accounts), loan_size, accounts)
   claim (loan_to(core, accounts, old accounts) == 0) == is_pool_empty(old accounts)
   claim accounts[core].limit() <= count + loan_size
-  claim accounts[core].limit() > count or first_donor == accounts.size
+  claim result == (accounts[core].limit() > count)
+  claim result or first_donor == accounts.size
   claim Account.lend.calls.size <= accounts.size
   claim never panics
   claim terminates
 
+  // Most cores that find the pool empty aren't the first to, so this keeps a pause cheap.
+  if first_donor == accounts.size { return false }
+
   // More than one loan is only wanted if a slow interrupt let the core run past its limit. The
-  // usual case needs no division.
-  wanted = count + 1 - accounts[core].limit()
-  in_whole_loans = if wanted <= loan_size { loan_size } else { wanted.round_up(loan_size) }
-  lend_up_to(edit accounts, edit first_donor, core, most: in_whole_loans)
+  // usual case needs no division. With `round_up` here, every overflow is measurably slower.
+  overrun: Accesses = count - accounts[core].limit()
+  in_whole_loans = if overrun < loan_size {
+    loan_size
+  } else {
+    (overrun / loan_size + 1) * loan_size
+  }
+
+  lend_up_to(edit accounts, edit first_donor, core, most: in_whole_loans) > overrun
 }
 
-// Lends a core `most`, or all of the pool if that's less.
-inline fn lend_up_to(edit accounts: [Account], edit first_donor: Size, core: Size, most: Booking) {
+// Lends a core `most`, or all of the pool if that's less, and returns how much that was.
+inline fn lend_up_to(
+  edit accounts: [Account],
+  edit first_donor: Size,
+  core: Size,
+  most: Booking,
+) -> Int {
   proved require can_lend_from(first_donor, accounts) and core < accounts.size and most > 0
 
   claim can_lend_from(first_donor, accounts) and only_made_loans(accounts, old accounts)
   claim only_lent_to(core, accounts, old accounts) and drew_in_order(accounts, old accounts)
-  claim loan_to(core, accounts, old accounts) <= most
-  claim loan_to(core, accounts, old accounts) == most or first_donor == accounts.size
-  claim (loan_to(core, accounts, old accounts) == 0) == is_pool_empty(old accounts)
+  claim result == loan_to(core, accounts, old accounts)
+  claim result == most or (result < most and first_donor == accounts.size)
+  claim (result == 0) == is_pool_empty(old accounts)
   claim Account.lend.calls.size <= accounts.size
   claim never panics
   claim terminates
 
   var drawn = 0
-  while drawn < most and first_donor < accounts.size {
+  while first_donor < accounts.size {
     // What's been drawn counts as lent, but is in no core's grant until the loop ends.
     invariant accounts.sum(account => account.lent)
       == (old accounts).sum(account => account.lent) + drawn
@@ -276,12 +297,12 @@ inline fn lend_up_to(edit accounts: [Account], edit first_donor: Size, core: Siz
         and (if donor > first_donor { account.lent == before.lent })
     }
 
-    invariant Account.lend.calls.size
-      <= first_donor + Int(drawn == most and first_donor < accounts.size)
-    decreases (accounts.size - first_donor, most - drawn)
+    invariant 0 <= drawn <= most and Account.lend.calls.size <= first_donor
+    decreases accounts.size - first_donor
 
     drawn += accounts[first_donor].lend(most: most - drawn)
-    if accounts[first_donor].pooled == 0 { first_donor += 1 }
+    if accounts[first_donor].pooled > 0 { break }
+    first_donor += 1
   }
 
   // This is why what the core has borrowed still fits in a counter.
@@ -289,6 +310,7 @@ inline fn lend_up_to(edit accounts: [Account], edit first_donor: Size, core: Siz
   prove accounts[core].borrowed <= (old accounts).sum(account => account.borrowed)
 
   accounts[core].borrow(drawn)
+  drawn
 }
 
 proof fn lent_is_within_budgets(accounts: [Account]) {
