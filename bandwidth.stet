@@ -10,6 +10,7 @@ pub module
 
 part regulator_terms, former_terms
 
+import hint
 import ./account
 import ./lending
 import ./line { Standing }
@@ -275,9 +276,13 @@ pub fn Regulator.start_period(edit self, counts: [Accesses]) {
   claim terminates
 
   had_donation = @has_donation()
+  var has_requests = false
   for core, edit account in @accounts {
+    invariant has_requests or every done in 0..core { not @accounts[done].is_paused }
+
     @standings[core] = @standings[core].next(account, had_donation, @standings.size)
     account = account.next_period(counts[core], @bookings[core])
+    if account.is_paused { has_requests = true }
   }
 
   // Without this step, the claim about standings needs the prover's longer search.
@@ -297,6 +302,7 @@ pub fn Regulator.start_period(edit self, counts: [Accesses]) {
     @line,
     @bookings,
     @has_bookings,
+    has_requests,
     @loan_size,
   )
 
@@ -379,6 +385,9 @@ pub fn Regulator.on_overflow(edit self, core: Size, count: Accesses) -> Verdict 
   claim never panics
   claim never allocates
   claim terminates
+
+  // Inlined into the simulator's loop over its cores, this slows a wide machine by a twentieth.
+  hint.no_inline()
 
   if count >= @accounts[core].limit() {
     highest_count = max(@accounts[core].highest_count(), count)

@@ -19,11 +19,13 @@ pub fn make_opening_loans(
   line: [Size],
   bookings: [Booking?],
   has_bookings: Bool,
+  has_requests: Bool,
   loan_size: LoanSize,
 ) -> Bool {
   proved require can_lend_from(first_donor, accounts) and is_line_of(line, accounts)
   proved require bookings.size == accounts.size
   proved require has_bookings or every booking in bookings { booking is none }
+  proved require has_requests or every account in accounts { not account.is_paused }
   proved require every account in accounts {
     account.borrowed == 0
       and account.highest_count() == 0
@@ -43,7 +45,6 @@ pub fn make_opening_loans(
   claim never panics
   claim terminates
 
-  has_requests = accounts.any(account => account.is_paused)
   if has_bookings {
     // One paused core goes ahead of the bookings, so that they can't keep it paused for ever.
     if has_requests {
