@@ -10,7 +10,6 @@ pub module
 
 part regulator_terms, former_terms
 
-import hint
 import ./account
 import ./lending
 import ./line { Standing }
@@ -385,9 +384,6 @@ pub fn Regulator.on_overflow(edit self, core: Size, count: Accesses) -> Verdict 
   claim never panics
   claim never allocates
   claim terminates
-
-  // Inlined into the simulator's loop over its cores, this slows a wide machine by a twentieth.
-  hint.no_inline()
 
   if count >= @accounts[core].limit() {
     highest_count = max(@accounts[core].highest_count(), count)

@@ -11,6 +11,7 @@ pub fn next(budget: Accesses, previous: Accesses, used: Accesses, was_paused: Bo
   claim min(used, budget) <= result <= budget
   claim if was_paused or used > previous { result == budget }
   claim if used == 0 and not was_paused { result <= previous / 2 }
+  claim if used <= previous / 2 and not was_paused { result <= previous * 4 / 5 }
 
   // The count of a core that ran short says little, since it was cut off or began a burst late.
   if was_paused or used > previous { return budget }

@@ -7,7 +7,8 @@
 
 part playback_booking
 
-import ./bandwidth { Accesses, Account, Booking, Regulator, Reservation }
+import hint
+import ./bandwidth { Accesses, Account, Booking, Regulator, Reservation, Verdict }
 import ./bus { Rate, Speed, fractions_per_access }
 import ./playback { Player }
 import ./simulation { CoreReport, Policy, Scenario, Task }
@@ -145,7 +146,7 @@ fn Cpu.advance(edit self, core: Size, edit regulator: Regulator, jump: Jump, now
     decreases accesses - (@limit - @count)
 
     @totals.overflows += 1
-    match regulator.on_overflow(core, count: @limit) {
+    match raise_overflow(edit regulator, core, count: @limit) {
       :run(more) => @limit += more
       :pause => {
         @is_paused = true
@@ -157,6 +158,12 @@ fn Cpu.advance(edit self, core: Size, edit regulator: Regulator, jump: Jump, now
   @count += accesses
   @totals.accesses += accesses
   if edit @work is :playback(player) { player.advance(accesses, now) }
+}
+
+// Inlined into the loop over the cores, the handler slows a wide machine by a twentieth.
+fn raise_overflow(edit regulator: Regulator, core: Size, count: Accesses) -> Verdict {
+  hint.no_inline()
+  regulator.on_overflow(core, count)
 }
 
 pub type Machine {
