@@ -38,7 +38,8 @@ fn goes_before(core: Size, other: Size, standings: [Standing]) -> Bool {
 }
 
 pub spec fn rank_of(core: Int, standings: [Standing]) -> Int {
-  if 0 <= core < standings.size { standings[core].rank(standings.size) } else { 0 }
+  if core < 0 or core >= standings.size { return 0 }
+  if standings[core].times_passed_over >= standings.size { overdue } else { standings[core].tally }
 }
 
 pub spec fn is_in_order(line: [Size], standings: [Standing]) -> Bool {
