@@ -165,6 +165,17 @@ pub spec fn Account.is_new_for(self, reservation: Reservation) -> Bool {
     and not @was_paused
 }
 
+// Whether this is the core's account for the period after `before`, and no loan has been made yet.
+internal spec fn Account.is_reopened_from(self, before: Account, booking: Booking?) -> Bool {
+  @budget == before.budget
+    and @lent == 0
+    and @borrowed == 0
+    and @donated == @pooled
+    and @limit() >= min(booking else 0, @budget)
+    and @is_paused == (before.is_paused and @budget == 0)
+    and @is_asking() == @is_paused
+}
+
 internal spec fn Account.has_withdrawn(self) -> Bool {
   @request is some(request) and request.is_withdrawn
 }

@@ -284,12 +284,13 @@ pub fn Regulator.start_period(edit self, counts: [Accesses]) {
     if account.is_paused { has_requests = true }
   }
 
-  // Without this step, the claim about standings needs the prover's longer search.
-  prove every core, before in old @accounts {
+  // What the claims need of that loop. With this step, they're quicker and steadier to prove.
+  prove every core, account in @accounts {
+    before = (old @accounts)[core]
     @standings[core] == (old @standings)[core].next(before, had_donation, @accounts.size)
+      and account.is_reopened_from(before, @bookings[core])
   }
 
-  prove every account in @accounts { account.lent == 0 and account.borrowed == 0 }
   prove @accounts.sum(account => account.grant()) == @total
   prove @accounts.sum(account => account.budget) == @total
 

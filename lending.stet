@@ -7,7 +7,7 @@ import ./account { Account, Request, forget_ended_pauses }
 import ./bandwidth { Accesses, Booking, LoanSize }
 import ./line { stands_once }
 import ./loan_terms {
-  can_lend_from, drew_in_order, are_opening_loans_fair, is_answered, is_asking,
+  are_opening_loans_fair, can_lend_from, drew_in_order, is_answered, is_asking,
   is_behind_short_booking, is_filled, is_line_of, is_pool_empty, is_whole_or_last, lent_at_or_ahead,
   loan_to, nobody_is_overtaken, only_lent_or_borrowed, only_lent_to, only_made_loans,
 }
@@ -127,7 +127,7 @@ pub fn serve_requests(
 
     proof stands_once(line, place)
     if accounts[core].request is some(Request { highest_count, is_withdrawn: false }) {
-      // If this empties the pool, there's nothing for the cores behind it.
+      // If the pool runs out here, there's nothing for the cores behind this one.
       if not lend_past(edit accounts, edit first_donor, core, highest_count, loan_size) {
         return true
       }
@@ -248,7 +248,7 @@ pub inline fn lend_past(
   claim never panics
   claim terminates
 
-  // Most cores that find the pool empty aren't the first to, so this keeps a pause cheap.
+  // This keeps a pause cheap, once the pool is known to be empty.
   if first_donor == accounts.size { return false }
 
   // More than one loan is only wanted if a slow interrupt let the core run past its limit. The
