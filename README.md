@@ -1,34 +1,16 @@
 # bandwidth
 
-A memory bandwidth regulator, and a simulated machine to try it on.
+This package is a memory bandwidth regulator, with a simulated machine to try it on.
 
-Background renders can make playback stutter even from other cores, because all cores share the path to memory. The regulator gives each core a budget of memory accesses for each short period, pauses a core that runs out, and lends out what the others are predicted to leave unused. A core that knows what it will need can book it ahead, and one that finishes early can give up the rest.
-
-In the demo, one core plays 240 frames while three others render:
-
-| Policy | Late frames | Worst delay | The renders' accesses |
-|-|-:|-:|-:|
-| Unregulated | 180 | 36.0 ms | 3,448 million |
-| Fixed budgets | 0 | 6.1 ms | 1,200 million |
-| Sharing | 0 | 7.7 ms | 2,005 million |
-| Booking | 0 | 6.1 ms | 1,958 million |
-
-With sharing, each of the three renders borrows 268 million. Equal renders take turns at the pool.
-
-Sharing can itself cause stutter. Renders slow playback, so it uses less, donates more, and is slowed again. That happens on the demo's second machine, where the budgets fill the bus:
-
-| Policy | Late frames | Worst delay | The renders' accesses |
-|-|-:|-:|-:|
-| Fixed budgets | 0 | 17.6 ms | 2,500 million |
-| Sharing | 120 | 30.0 ms | 3,337 million |
-| Booking | 0 | 17.6 ms | 2,958 million |
-
-To run it, and to add the package to your own program:
-
-    stet build demo/main.stet -o tmp/demo && tmp/demo
-    stet add PATH_TO_THIS_FOLDER studio/bandwidth
+Background renders can make playback stutter even from other cores, because all cores share the path to memory. The regulator gives each core a *budget* of memory accesses for each short *period*, and pauses a core that runs out. A core donates what it's predicted to leave unused to a *pool*, and the others borrow from that. A core that you mark as *protected* donates nothing, though it may borrow.
 
 ## Simulating a machine
+
+Add the package to your program:
+
+    stet add PATH_TO_THIS_FOLDER studio/bandwidth
+
+Then put this in src/main.stet, and run it with `stet run src/main.stet`. The other examples run the same way.
 
 ```stet
 import studio/bandwidth/comparison { compare }
@@ -52,17 +34,43 @@ fn main() {
 }
 ```
 
-That prints playback's delays, each core's accesses, loans, overflows and pauses, and what sharing and booking gained. For the numbers themselves, call the result's `reports(policy)`, `render_gain()` for sharing and `render_gain(:booking)`, or `simulation.run(scenario, :sharing, 10s)` for one policy. A frame's delay is how much later it finished than it would have with the machine to itself.
+That prints playback's delays, each core's accesses, loans, overflows and pauses, and what the renders gained. A frame's *delay* is how much later it finished than it would have with the machine to itself, and it's *late* if the next frame arrives first. The scenario runs under four policies:
 
-The `booking` policy is sharing, with every playback core booking each period after the first. Its work is what its unfinished frames still need, counting those that arrive before the period ends. With no work it books 0. Otherwise it books its work, or its rate times the period if that's less, but at least its budget. If some playbacks book more than their budgets, the unprotected ones with work then book less, by up to that much in all, lowest-numbered first. Each goes down at most to its rate times the period, so it lends only what it can't use.
+- `unregulated` enforces nothing.
+- `fixed` enforces the budgets, and lends nothing.
+- `sharing` also lends what each core is predicted to leave unused.
+- `booking` is sharing, but playback says ahead of each period what its frames need.
+
+For the numbers themselves, call the result's `reports(policy)` or `render_gain(policy)`. To run just one policy, call `simulation.run(scenario, :sharing, 10s)`.
 
 The model is simple. An overloaded bus slows all the running cores by the same factor, interrupts take no time, and there are no caches.
 
-Time passes in whole microseconds, and a core keeps its share of the bus for all of the one in which it's paused or finishes a frame. So each pause can cost playback up to a microsecond that real hardware wouldn't. That's 0.1% of a 1 ms period, but 10% of a 10 µs one, which is enough to make frames late.
+### The demo
+
+Run `stet build demo/main.stet -o tmp/demo && tmp/demo` in this folder. One core plays 240 frames while three others render:
+
+| Policy | Late frames | Worst delay | The renders' accesses |
+|-|-:|-:|-:|
+| Unregulated | 180 | 36.0 ms | 3,448 million |
+| Fixed budgets | 0 | 6.1 ms | 1,200 million |
+| Sharing | 0 | 7.7 ms | 2,005 million |
+| Booking | 0 | 6.1 ms | 1,958 million |
+
+On the demo's second machine, the budgets fill the bus:
+
+| Policy | Late frames | Worst delay | The renders' accesses |
+|-|-:|-:|-:|
+| Fixed budgets | 0 | 17.6 ms | 2,500 million |
+| Sharing | 120 | 30.0 ms | 3,337 million |
+| Booking | 0 | 17.6 ms | 2,958 million |
 
 ## Driving the regulator yourself
 
-Keep a counter for each core. Call `on_overflow` when a core wants to go past its limit, and `start_period` from your timer. After that, reset each counter, and resume each core whose account isn't paused. The regulator has no lock, so make one call at a time. If several cores overflow at once, call it for them in the order of `regulator.line`, as the simulator does.
+Keep a counter of each core's accesses in the period. Each core has an account, and its *limit* is the count at which its counter should overflow. That's its budget, less what it has lent or has in the pool, plus what it has borrowed.
+
+Call `on_overflow` when a core wants to go past its limit. The core takes back what's left of its own donation. Failing that, it borrows `loan_size`, or all of the pool if that's less. Failing that, it's paused.
+
+Call `start_period` from your timer, with every core's count. Then reset each counter, set it to overflow at its account's limit, and resume each core whose account isn't paused. A core that was paused now has its whole budget. If that budget is 0, it stays paused until it gets a loan.
 
 ```stet
 import studio/bandwidth { Regulator, Reservation }
@@ -81,23 +89,11 @@ fn main() {
 }
 ```
 
-- **Prediction.** Each period, a core's prediction moves halfway toward an eighth above what it just used. If it outran the prediction or was paused, it gets its whole budget back.
-- **Donation.** A core donates the rest of its budget to the pool, unless it's protected. If playback can't afford to lose the rest of a period to a wrong prediction, have it book, or else protect it.
-- **Overflow.** The core takes back what's left of its own donation. Failing that it borrows `loan_size`, or all of the pool if that's less, and failing that it's paused. A loan comes from the lowest-numbered donor first, and from as many as it takes.
-- **The line.** Cores that ask at the same moment are served in the line's order, and nothing is held back for one that hasn't asked or booked. As each period starts, the overdue cores go first, in their old order. The others follow by tally, least first, and ties keep their order.
-- **Tallies** even out equal renders, and equal playbacks. A core's tally is at first 0. As each period starts it loses a 1,024th of itself, with that loss rounded down, and then gains what the core borrowed in the last.
-- **Overdue cores.** A core with no budget is passed over if it ends a period paused, having borrowed nothing, though that period had a donation. It's overdue once that has happened, since its last loan, as many times as there are cores.
-- **Resuming.** The next period resumes a paused core, unless another's early finish does so first. If its budget is 0, it gets one of the period's first loans, in the new line's order, or else stays paused.
+The regulator trusts your counts, and it's up to you to stop a core at its limit. It has no lock, so make one call at a time. If several cores overflow at once, call it for them in the order of `regulator.line`. The line favors the cores that have borrowed least of late, so that equal renders take turns at the pool.
 
-## Choosing budgets and loans
+### Booking ahead
 
-- **A render that reaches its limit sooner, even by a microsecond, may take the whole pool.** The line only orders cores that ask at the same moment. A higher rate, a smaller budget or a leftover fraction of an access can cause that, and smaller loans help. Beside an idle budget of 20,000, renders with budgets of 40,000, 39,999 and 39,999 borrow 0, 100 and 100 million in 10 s if loans are 10,000. With loans of 100, they borrow 67 million each.
-- **Loans from another core can crowd the bus and make playback late,** even if playback is protected or has booked. Protecting that donor stops it.
-- **A paused render with no budget borrows ahead of the bookings, which can make frames late.** Slow playback makes room only for what's booked, and not for that loan. A budget of even 1 takes away the render's place ahead of the bookings.
-
-## Booking ahead
-
-Call `book` at any time, to say how many accesses a core wants in the next period to start. A later booking replaces it, and it covers only that period.
+Call `book` at any time, to say how many accesses a core wants in the next period to start. A booking covers only that period, and a later one replaces it.
 
 ```stet
 import studio/bandwidth { Regulator, Reservation }
@@ -116,14 +112,11 @@ fn main() {
 }
 ```
 
-- **Up to the budget,** the booking becomes the core's prediction, whatever it just used, so booking 0 donates everything. A core that was paused still has its whole budget, and a protected one still donates nothing.
-- **Over the budget,** the core borrows exactly what it lacks as the period starts, or all of the pool if that's less. Falling short doesn't pause it.
-- **The order** is the new line's. The first paused core with no budget gets its one loan, so that nobody waits for ever. Then the bookings are filled. Then each other paused core with no budget gets its loan, unless it got something by booking.
-- **Within the period,** a core that booked too little takes back its donation, borrows or is paused, like any other.
+A core that books less than its budget donates the rest, unless it's protected or was paused. One that books more borrows exactly what it lacks as the period starts, or all of the pool if that's less. Falling short doesn't pause it. If it needs more later, it overflows like any other core.
 
-## Finishing early
+### Finishing early
 
-Call `finish_early` at any time, with the core's count of accesses in this period, to say that it has run out of work. After that, set each counter to overflow at its account's limit, and resume each core whose account isn't paused. The simulator doesn't use this.
+Call `finish_early` at any time, with the core's count, to say that it has run out of work. Then set each counter to overflow at its account's limit, and resume each core whose account isn't paused. The simulator doesn't use this call.
 
 ```stet
 import studio/bandwidth { Regulator, Reservation }
@@ -141,105 +134,52 @@ fn main() {
 }
 ```
 
-- **The rest** is the core's limit, less what it has borrowed, less its count. That goes into the pool, and its limit falls by as much. If it's 0 or less, nothing changes. It includes what the core was predicted to need, booked or was promised after a pause. The core keeps any loan, and no prediction or booking changes.
-- **A protected core gives up nothing,** since its budget is never lent. Nor does a paused core, which has nothing left.
-- **A paused core withdraws its request** for the rest of the period. It stays paused, borrows nothing even if the pool has something, and holds up nobody behind it. If it overflows at or past its limit, it's asking again, and borrows or waits like any other. The next period treats it like any paused core.
-- **Paused cores that are asking borrow at once,** in the line's order. Each is served for the highest count that its overflows have given in this pause and this period. One that's resumed still has its whole budget in the next period.
-- **If the core has work again,** it overflows as usual, and takes back what's left, borrows or is paused. It may finish early again.
-- **Its `donation()`** is the highest that what it has lent, plus what it has in the pool, has been in this period.
+The core donates what's left of its own budget, unless it's protected, and paused cores borrow from that at once. If it has work again, it overflows as usual, and it may finish early again.
 
-## What's proved
+A core that's paused itself has nothing to give up, so it withdraws its request for a loan instead. It stays paused and borrows nothing for the rest of the period, unless it asks again by overflowing at or past its limit.
 
-A core's *grant* is its budget, less what it has lent, plus what it has borrowed. Its *limit* is its grant, less what it still has in the pool.
+## What to watch for
 
-The proofs are about what each core is allowed to do. The regulator trusts the counts that it's given, and it's up to the caller to stop a core at its limit. Two things aren't proved, and don't always hold (see "Choosing budgets and loans"):
+- **Sharing can itself cause stutter,** as on the demo's second machine. Renders slow playback, so it uses less, donates more, and is slowed again. If playback can't afford to lose the rest of a period to a wrong prediction, have it book, or else protect it.
+- **Loans from another core can crowd the bus and make playback late,** even if playback is protected or has booked. Protecting that donor stops it.
+- **A paused render with no budget borrows ahead of the bookings, which can make frames late.** Playback that's too slow to use its budget makes room for what other playback books, but not for that loan. A budget of even 1 takes away the render's place ahead of the bookings.
+- **A render that reaches its limit sooner, even by a microsecond, may take the whole pool.** The line only orders cores that ask at the same moment. A higher rate, a smaller budget or a leftover fraction of an access can cause that, and smaller loans help. Beside an idle budget of 20,000, renders with budgets of 40,000, 39,999 and 39,999 borrow 0, 100 and 100 million in 10 s if loans are 10,000. With loans of 100, they borrow 67 million each.
+- **Short periods exaggerate simulated delays.** A core keeps its share of the bus for all of the microsecond in which it's paused or finishes a frame, so each pause can cost playback up to a microsecond that real hardware wouldn't. That's 10% of a 10 µs period, which is enough to make frames late, but only 0.1% of a 1 ms one.
 
-- **That playback is on time.** Even if it's protected or has booked, renders that borrow from another core can crowd the bus and make its frames late.
-- **That equal renders borrow about the same.** Only the line's order, and the wait of a core with no budget, are proved.
+## What's proved, and what's only tested
 
-### The regulator
+These are proved of the regulator, after any sequence of calls:
 
-These hold after any sequence of calls.
+- A protected core lends nothing, cores borrow only what was donated, and the limits and the pool add up exactly to the total.
+- A core is paused only when it has nothing left and the pool is empty. It stays paused until it gets more, and has its whole budget in the next period.
+- A core can use what it booked, up to its budget, unless it finishes early. It only starts a period with less than it booked if the pool is empty.
+- Finishing early never lowers a core's limit below its count, or lowers another core's limit.
+- A paused core with no budget doesn't wait for ever while others borrow, as long as it keeps asking. Its loan may be as little as one access.
+- The four calls always finish and never panic, given a core that exists and a count for each core. Those arguments and the ranges of numbers are checked at run time. The compiler also checks that the calls don't allocate, though not again in an importer's program, or for JavaScript.
 
-**Budgets and donations**
+A simulation is proved to end, and to report as much borrowed as lent, with nothing lent by a protected core. If it's regulated, no core makes more accesses than it was granted.
 
-- A protected core lends nothing, and is always allowed its whole budget.
-- What's borrowed equals what's lent. No core lends more than its predicted leftovers, plus what it gave up by finishing early.
-- The cores' grants add up exactly to the total. So do their limits plus `pool()`.
-- The first period starts with nothing donated. Each later one starts with all of the unprotected cores' predicted leftovers donated.
-- A core's `donation()` is the most that it has had lent and in the pool together, in this period.
+These are only tested:
 
-**Overflows and pauses**
+- The regulator's exact answers, including its predictions and who goes first in the line, are compared with a plain regulator that hands out single tokens.
+- The simulator's timing, playback's bookings and the numbers in each report are compared with a plain simulation that visits every access. The gains and printed tables are compared with answers worked out by hand.
+- Equal cores that ask at the same moments borrow about the same.
+- The simulator doesn't panic, with numbers of any allowed size.
 
-- A core is never told to run past its grant.
-- A core is paused only when it has used its grant, and the pool is empty for as long as it's asking. It stays paused until it gets more, from a new period, from another core's early finish, or by asking again after it withdrew.
-- Within a period, it's only resumed with a limit above every count that its overflows gave in that pause (proved.stet).
-- An overflow below the limit changes nothing. No overflow lowers the core's own limit, or changes another core's limit or any prediction.
-- A core that overflows takes back what's left of its own donation before it borrows. It borrows whole loans, unless it empties the pool, and those never put its limit more than `loan_size` past its count, or its highest count if it was paused.
-- Within a period, loans come from the lowest-numbered donor first.
-
-**A new period**
-
-- A core that was paused starts the next period with its whole budget, even if it was resumed before then.
-- A core that hasn't booked starts with at least what it just used, up to its budget.
-- If a core neither booked nor was paused, light use lowers its prediction: by at least half if it made no accesses, and by at least a fifth if it made up to half as many as predicted.
-- No loan carries over, and only a paused core with no budget can stay paused.
-- A core that hasn't booked starts with a loan only if it was paused with no budget, and no core ahead of it in the line stays paused. The loan is `loan_size`, and can only be less if the pool ends up empty.
-
-**Booking**
-
-- A booking changes no account and no other core's booking, and is used up as the next period starts. Up to the budget it's then the core's prediction, unless the core was paused.
-- A core is allowed what it booked, up to its budget, whatever the other cores do, unless it finishes early itself (proved.stet).
-- As a period starts, a core borrows no more than it booked over its budget. A paused core with no budget may get one loan, if that's more.
-- If a core starts with less than it booked, the pool is empty, and at most one core that didn't book has borrowed. No core behind it in the line has borrowed, except that a paused core with no budget may have one loan.
-
-**Finishing early**
-
-- The core donates exactly the rest of its own budget, and its limit falls by as much. If it's paused, it only withdraws its request. Otherwise, if it has no rest or is protected, nothing changes.
-- That never lowers its limit below its count, lowers another core's limit, or changes a prediction or a booking.
-- A core that has withdrawn stays paused and borrows nothing for the rest of the period, unless it overflows at or past its limit (proved.stet). Then it's asking again. Nothing but its own early finish withdraws a core's request.
-- Only paused cores that are asking borrow during the call, and none of those stays paused unless the pool is empty. None borrows while one that's ahead of it in the line is left asking.
-- Each gets the fewest whole loans that take it past the highest count of its pause. If the pool ends up empty, the exact amounts are only tested.
-
-**The line**
-
-- The line holds every core exactly once, at first in order of number. Each period starts with it sorted, with the overdue cores first and the others by tally, and with overdue cores and ties in their old order. It doesn't change within a period. The tallies' formula, and exactly when a core is overdue, are only tested.
-- A paused core with no budget doesn't wait for ever while others borrow. With n cores, it gets a loan within 2n later periods that have a donation, even one from an early finish, whatever the other cores do or book (proved.stet). Periods in which it finishes early itself don't count. If the pool runs out, that loan may be as little as one access.
-
-**Time and panics**
-
-- `start_period`, `on_overflow`, `book` and `finish_early` always finish and never panic, given a core that exists and a count for each core. Those arguments and the ranges of numbers are checked at run time.
-- The compiler checks that they don't allocate, though not again in an importer's program, or for JavaScript.
-- An overflow draws on donors no more times than there are cores, whatever the count and the loan size. There's no other proved limit on a call's time.
-
-### The simulator
-
-These hold for the simulated machine, with any number of cores, in every period of a regulated run:
-
-- The regulator has the scenario's budgets, protected marks and loan size. With fixed budgets, every core is protected.
-- Each core has the limit that the regulator gave it, and is paused exactly when the regulator says so.
-- No core makes more accesses than its grant, and together they make no more than the total.
-- A core is paused only when it has used its grant and the pool is empty. It then makes no accesses until the next period, when it has its whole budget.
-- Under `booking`, playback with work is allowed its budget, or its rate times the period if that's less, and lends none of that. Working out when it has work, and how much to book, is only tested.
-
-And these hold for the results:
-
-- `run` and `compare` refuse a scenario exactly when its budgets don't add up to its total, and `run` never loops forever.
-- A protected core's report shows nothing lent, and the reports show as much borrowed as lent.
-- In a regulated run, no core's reported accesses exceed its budget for each period begun, plus what it borrowed, less what it lent. Together they don't exceed the total for each period begun.
-- A comparison holds each policy's own run, and `render_accesses` adds up every render and nothing else.
-
-The proofs about the machine and the results cover calls that return. The simulator's arithmetic is checked at run time, and isn't proved never to panic. They also say nothing of how fast a core runs, so only the tests would notice a bus that served too little.
-
-## What's only tested
-
-- The exact formulas for predictions and tallies, when a core is overdue, which donors lend as a period starts, the exact loans of paused cores when there are bookings or the pool runs out, and the regulator's answers as a whole, are compared with a regulator that hands out single tokens.
-- The bus's shares, the timing of events, the order in which simulated cores are served, playback's bookings and delays, and the exact numbers in each report, loans included, are compared with a simulation that visits every access, on up to 70 cores. A run of 300 cores is compared with answers worked out by hand.
-- Equal cores that borrow from an idle one, by overflowing together or by booking, end up no further apart than one loan, plus a 1,024th of a loan for each period. That's checked for up to 8 of them, with random pools, budgets and loan sizes. Equal renders or playbacks are also checked on seven simulated machines, with up to 31 renders.
-- Under `booking`, if every core has a budget, no playback starts a booked period with less than it needs while an unprotected one has more than its rate can use.
-- Runs with numbers of every allowed size don't panic, carry more than the bus can, or report a negative delay. An unregulated run has no pauses or loans.
-- `render_gain`, its percentage and the printed tables are compared with answers worked out by hand.
+Nothing guarantees that playback is on time, or that renders share evenly, as the warnings above show. The fine print is beside the claims, mainly in bandwidth.stet, account.stet, proved.stet, machine.stet and simulation.stet. NOTES.md has the detailed rules.
 
 ## Speed
 
-bench/main.stet measured 7 to 11 ns for an overflow and its share of the timer, with 4 cores or 4,096, on a noisy machine. A booking and its share of the timer took about 9 ns, and an early finish and its share about 13 ns. Once a core has found the pool empty, the next early finish visits every core to serve the paused ones, which took about 30 ns with 4 cores and 13 µs with 4,096. The next loan's search for donors also starts again from the core that finished. The timer sorts the line, in n log n steps at worst. With every core changing places, it took about 65 ns a core for 256 cores, 100 ns for 4,096 and 140 ns for 65,536. The simulator jumps from event to event, and visits every core at each. It ran an hour of 4 cores in about 1.7 s, and a minute of 64 cores in about 4.5 s. It simulates every overflow, so tiny loans are slow: a second of 4 cores with a `loan_size` of 1 took about 0.7 s.
+bench/main.stet measured these on a noisy machine.
+
+| Work | Time |
+|-|-|
+| An overflow and its share of the timer, with 4 cores or 4,096 | 6 to 7 ns |
+| A booking and its share of the timer | 9 ns |
+| An early finish and its share of the timer | 12 ns |
+| An early finish, with half of the cores paused | 27 ns with 4 cores, and 6 µs with 4,096 |
+| The timer, with every core changing places in the line | 65 ns a core for 256 cores, 100 ns for 4,096 and 140 ns for 65,536 |
+| Simulating an hour of 4 cores | 1.7 s |
+| Simulating a minute of 64 cores | 4.5 s |
+
+While any core is paused, an early finish may visit every core, and the next loan's search for donors starts again from the core that finished. The timer sorts the line, in n log n steps at worst. The simulator visits every core at each event, and every overflow is an event, so tiny loans are slow: a second of 4 cores with a `loan_size` of 1 took about 0.7 s.
