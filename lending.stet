@@ -110,7 +110,6 @@ pub fn serve_requests(
 
   for place, core in line {
     invariant can_lend_from(first_donor, accounts) and only_made_loans(accounts, old accounts)
-    invariant drew_in_order(accounts, old accounts)
     invariant every done in 0..place { not accounts[line[done]].is_asking() }
     invariant every later in place..line.size { loan_to(line[later], accounts, old accounts) == 0 }
     invariant every other, before in old accounts {

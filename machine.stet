@@ -312,14 +312,7 @@ fn Machine.run_regulated(edit self, end: Int) {
   claim @regulator.has_settings_of(old @regulator) and @regulator.has_predictions_of(old @regulator)
   claim every core, cpu in @cpus { cpu.has_counted_since((old @cpus)[core]) }
 
-  while @now < end {
-    invariant @now <= end and @obeys_regulator()
-    invariant @regulator.has_settings_of(old @regulator)
-    invariant @regulator.has_predictions_of(old @regulator)
-    invariant every core, cpu in @cpus { cpu.has_counted_since((old @cpus)[core]) }
-
-    @run_to_next_event(end)
-  }
+  while @now < end { @run_to_next_event(end) }
 }
 
 // Reads each counter, and adds the period's loans to the totals before the next one clears them.

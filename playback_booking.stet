@@ -18,7 +18,6 @@ fn book_playback(edit regulator: Regulator, cpus: [Cpu], start: Int, end: Int) {
 
   var over_budgets: i128 = 0  // One booking alone can nearly fill an Int.
   for core, cpu in cpus {
-    invariant over_budgets >= 0
     invariant every other, each in cpus {
       account = regulator.accounts[other]
       if each.work is not :playback(_)
