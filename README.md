@@ -151,7 +151,7 @@ A core that's paused itself has nothing to give up, so it withdraws its request 
 These are proved of the regulator, after any sequence of calls:
 
 - A protected core lends nothing, cores borrow only what was donated, and the limits and the pool add up exactly to the total.
-- A core is paused only when it has nothing left and the pool is empty. It stays paused until it gets more, and has its whole budget in the next period.
+- A paused core has nothing left, and the pool is empty unless that core has withdrawn its request. It stays paused until it gets more, and has its whole budget in the next period.
 - A core can use what it booked, up to its budget, unless it finishes early. It only starts a period with less than it booked if the pool is empty.
 - Finishing early never lowers a core's limit below its count, or lowers another core's limit.
 - A paused core with no budget doesn't wait for ever while others borrow, as long as it keeps asking. Its loan may be as little as one access.
