@@ -113,7 +113,7 @@ internal fn Account.lend(edit self, most: Booking) -> Accesses {
 }
 
 // Adds a loan to the core's limit, which resumes it if that covers its request.
-internal fn Account.borrow(edit self, loan: Accesses) {
+internal fn Account.borrow(edit self, loan: Int) {
   if @request is some(request) and @limit() + loan > request.highest_count {
     @request = none
     @is_paused = false

@@ -396,12 +396,14 @@ pub fn Regulator.on_overflow(edit self, core: Size, count: Accesses) -> Verdict 
       @may_have_requests = true
       return :pause
     }
+  } else if @accounts[core].is_paused {
+    return :pause
   }
 
   // This is why a verdict's number fits in a counter.
   proof grant_is_within_total(self, core)
 
-  if @accounts[core].is_paused { :pause } else { :run(@accounts[core].limit() - count) }
+  :run(@accounts[core].limit() - count)
 }
 
 // Says that a core has run out of work after `count` accesses in this period. It donates the rest

@@ -252,7 +252,7 @@ pub inline fn lend_past(
 
   // More than one loan is only wanted if a slow interrupt let the core run past its limit. The
   // usual case needs no division. With `round_up` here, every overflow is measurably slower.
-  overrun: Accesses = count - accounts[core].limit()
+  overrun = count - accounts[core].limit()
   in_whole_loans = if overrun < loan_size {
     loan_size
   } else {
@@ -281,7 +281,7 @@ inline fn lend_up_to(
   claim terminates
 
   var drawn = 0
-  while first_donor < accounts.size {
+  while drawn < most and first_donor < accounts.size {
     // What's been drawn counts as lent, but is in no core's grant until the loop ends.
     invariant accounts.sum(account => account.lent)
       == (old accounts).sum(account => account.lent) + drawn
@@ -297,12 +297,12 @@ inline fn lend_up_to(
         and (if donor > first_donor { account.lent == before.lent })
     }
 
-    invariant 0 <= drawn <= most and Account.lend.calls.size <= first_donor
-    decreases accounts.size - first_donor
+    invariant Account.lend.calls.size
+      <= first_donor + Int(drawn == most and first_donor < accounts.size)
+    decreases (accounts.size - first_donor, most - drawn)
 
     drawn += accounts[first_donor].lend(most: most - drawn)
-    if accounts[first_donor].pooled > 0 { break }
-    first_donor += 1
+    if accounts[first_donor].pooled == 0 { first_donor += 1 }
   }
 
   // This is why what the core has borrowed still fits in a counter.

@@ -7,8 +7,7 @@
 
 part playback_booking
 
-import hint
-import ./bandwidth { Accesses, Account, Booking, Regulator, Reservation, Verdict }
+import ./bandwidth { Accesses, Account, Booking, Regulator, Reservation }
 import ./bus { Rate, Speed, fractions_per_access }
 import ./playback { Player }
 import ./simulation { CoreReport, Policy, Scenario, Task }
@@ -128,11 +127,31 @@ fn Cpu.advance(edit self, core: Size, edit regulator: Regulator, jump: Jump, now
   if @is_paused { @totals.paused += jump * 1us }
   if @speed == 0 { return }
 
-  progress = @fraction + @speed * jump
-  @fraction = progress % fractions_per_access
-  var accesses = progress / fractions_per_access
+  progress = u64(@fraction + @speed * jump)  // An unsigned number is quicker to divide.
+  @fraction = Int(progress % fractions_per_access)
+  var accesses = Int(progress / fractions_per_access)
   if @work is :playback(player) { accesses = min(accesses, player.accesses_left) }
 
+  if accesses > @limit - @count { accesses = @raise_overflows(core, edit regulator, accesses) }
+
+  @count += accesses
+  @totals.accesses += accesses
+  if edit @work is :playback(player) { player.advance(accesses, now) }
+}
+
+// Interrupts until the counter has room for `wanted` accesses, or the core is paused, and returns
+// how many it may make.
+fn Cpu.raise_overflows(edit self, core: Size, edit regulator: Regulator, wanted: Int) -> Int {
+  proved require core < regulator.accounts.size and regulator.has_no_withdrawals()
+  proved require wanted > @limit - @count
+  claim if (old self).obeys((old regulator).accounts[core]) {
+    @limit == regulator.accounts[core].limit()
+      and @is_paused == regulator.accounts[core].is_paused
+      and 0 <= result <= @limit - @count
+      and result == if @is_paused { @limit - @count } else { wanted }
+  }
+
+  var accesses = wanted
   while accesses > @limit - @count {
     invariant if (old self).obeys((old regulator).accounts[core]) {
       @limit == regulator.accounts[core].limit()
@@ -146,7 +165,7 @@ fn Cpu.advance(edit self, core: Size, edit regulator: Regulator, jump: Jump, now
     decreases accesses - (@limit - @count)
 
     @totals.overflows += 1
-    match raise_overflow(edit regulator, core, count: @limit) {
+    match regulator.on_overflow(core, count: @limit) {
       :run(more) => @limit += more
       :pause => {
         @is_paused = true
@@ -155,15 +174,7 @@ fn Cpu.advance(edit self, core: Size, edit regulator: Regulator, jump: Jump, now
     }
   }
 
-  @count += accesses
-  @totals.accesses += accesses
-  if edit @work is :playback(player) { player.advance(accesses, now) }
-}
-
-// Inlined into the loop over the cores, the handler slows a wide machine by a twentieth.
-fn raise_overflow(edit regulator: Regulator, core: Size, count: Accesses) -> Verdict {
-  hint.no_inline()
-  regulator.on_overflow(core, count)
+  accesses
 }
 
 pub type Machine {
