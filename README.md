@@ -175,7 +175,7 @@ bench/main.stet measured these on a noisy machine.
 | Work | Time |
 |-|-|
 | An overflow and its share of the timer, with 4 cores or 4,096 | 6 to 7 ns |
-| A booking and its share of the timer | 9 ns |
+| A booking and its share of the timer | 8 ns |
 | An early finish and its share of the timer | 12 ns |
 | An early finish, with half of the cores paused | 27 ns with 4 cores, and 6 µs with 4,096 |
 | The timer, with every core changing places in the line | 65 ns a core for 256 cores, 100 ns for 4,096 and 140 ns for 65,536 |
